@@ -1,0 +1,47 @@
+import random
+
+type WordSize = Int where 1 <= it <= 30
+
+expect wrap("MEET ME AT NOON", 7) == ["MEET ME ", "AT NOON"]
+expect wrap("ABCDEFGH I", 3) == ["ABC", "DEF", "GH ", "I"]
+
+fn check_layout(text: Phrase) {
+  spots = lay_out(text, 100)
+  expect spots.size == text.size
+
+  var last: Spot? = none
+  for place, spot in spots {
+    if text[place] == ' ' { continue }
+    expect 100 < spot.x < 100 + canvas.width - 1
+    expect canyon.horizon < spot.y < canyon.last_row
+    if last is some(before) {
+      expect spot.y >= before.y + 3 or (spot.y == before.y and spot.x >= before.x + 3)
+    }
+
+    last = spot
+  }
+}
+
+test "the scraps lie on the flats in reading order, and don't overlap" (
+  first: WordSize,
+  others: List<WordSize>,
+) {
+  words = ([first] + others).map(size => "X".repeat(size))
+  check_layout(words.join(" ").first_bytes(phrase.max_size).trim_end())
+}
+
+test "the phrases that take the most lines still fit" {
+  check_layout("X {"X".repeat(22)} X {"X".repeat(22)} X")
+  check_layout("X {"X".repeat(58)}")
+  check_layout("X ".repeat(29) + "XX")
+}
+
+fn cells_wetted(percent: Int) -> Int {
+  var rng = random.new(1)
+  land = Canyon.new(1, edit rng)
+  var picture = Canvas.new(land.flats())
+  Pool { percent }.draw_water(edit picture, Spot { x: land.flats() + 45, y: 18 }, land, 0)
+  picture.plain_lines().sum(line => line.count("~"))
+}
+
+expect 0 == cells_wetted(0) < cells_wetted(20) < cells_wetted(60) < cells_wetted(100)
