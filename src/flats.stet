@@ -47,6 +47,8 @@ pub data Pool {
   is_sinking: Bool = false,
 }
 
+pub fn Pool.is_gone(self) -> Bool { @is_sinking and @percent == 0 }
+
 // Returns how far out a cell is in a pool that's this full. The shore is at 1.
 fn remoteness(x: Int, y: Int, percent: Int, source: Spot, land: Canyon) -> F64 {
   size = F64(percent) / 100.0
