@@ -1,0 +1,231 @@
+// The script of the show. Times are in frames, of which there are twenty a second.
+import random
+import ./canvas
+import ./canyon { Canyon }
+import ./flats
+import ./flood
+import ./heist { Theft }
+import ./jokes { Joke, Mood }
+import ./loot { Letter }
+import ./phrase { Phrase }
+import ./scene { Film }
+import ./shop { Pose, Shop }
+import ./stage { Stage }
+
+pub const frame_time = 50ms
+
+// The same phrase and seed always give the same film.
+pub fn tell(wanted: Phrase, seed: Int) -> Film {
+  var rng = random.new(seed)
+  thefts = heist.plan(wanted, edit rng)
+  paints = heist.paints(edit rng)
+  land = Canyon.new(thefts.size, edit rng)
+  shops = List.filled_by(thefts.size, index => {
+    left = canyon.shop_left(index)
+    Shop.new(left, land.bank(left), thefts[index].joke.sign, thefts[index].joke.at, paints[index])
+  })
+
+  first_distraction = rng.below(Distraction.all.size)
+  var set = Stage.new(land, shops, thefts.size)
+  set.tally = shopping_list(wanted, [])
+  poke_nose_in(edit set)
+  for index, theft in thefts {
+    arrive(edit set, index)
+    distract(edit set, index, Distraction.all[(index + first_distraction) % Distraction.all.size])
+    pinch(edit set, index, theft, wanted)
+    swell(edit set, thefts.size)
+    react(edit set, index, theft.joke)
+  }
+
+  spread_and_sink(edit set, wanted)
+  set.film()
+}
+
+fn shopping_list(wanted: Phrase, taken: [Letter]) -> Text {
+  var list = "Still to get: "
+  for place, glyph in wanted.bytes {
+    list.push_char(if taken.any(letter => letter.place == place) { '·' } else { Char(glyph) })
+  }
+
+  list
+}
+
+fn poke_nose_in(edit set: Stage) {
+  start = set.water.nose
+  set.caption = "Dry Gulch. It hasn't rained here in eleven years."
+  set.hold(36)
+  set.flow_to(start + 9, 1)
+  set.sniff(2)
+  set.hush(:open)
+  set.sidle_to(start + 2)
+  set.hold(10)
+  set.caption = "But it has rained somewhere, and the rain has a shopping list."
+  set.sidle_to(start + 16)
+  set.sniff(2)
+  set.hold_panel(8)
+  set.hush(:sly)
+  set.hold(12)
+}
+
+// A trickle creeps, and a flood runs.
+fn pace(water: flood.Flood) -> Int {
+  if water.depth == 1 { 1 } else { 2 }
+}
+
+fn arrive(edit set: Stage, index: Int) {
+  set.hush(:open)
+  set.frame_shop(index)
+  set.flow_to(set.shops[index].left - 5, pace(set.water))
+}
+
+table Distraction | pose: Pose | speech: Str               | caption: Str {
+  stockroom       | :turned    | "Did someone ring?"       | "It waits... and the shopkeeper turns around."
+  nap             | :asleep    | ""                        | "It waits... and the shopkeeper nods off."
+  news            | :hidden    | "Still no rain, it says." | "It waits... and up goes the newspaper."
+  sneeze          | :sneezing  | "Ah... ahh... AHHH..."    | "It waits... and nobody can sneeze with their eyes open."
+  counting        | :turned    | "Forty-one, forty-two..." | "It waits... and the shopkeeper starts counting the stock."
+}
+
+fn distract(edit set: Stage, index: Int, distraction: Distraction) {
+  set.hush(:shut)
+  set.shops[index].pose = :squinting
+  set.caption = "It waits..."
+  set.hold(14)
+  set.shops[index].pose = distraction.pose
+  set.shops[index].speech = distraction.speech
+  set.caption = distraction.caption
+  set.hold(10)
+  set.hush(:wink)
+  set.hold_panel(10)
+}
+
+fn pinch(edit set: Stage, index: Int, theft: Theft, wanted: Phrase) {
+  at = theft.joke.at
+  spot = set.shops[index].letter_spot(at)
+  set.hush(:sly)
+  set.flow_to(spot.x, 2)
+  set.lift_to(flood.sign_lift)
+  set.hold(6)
+
+  // The letter is lifted from the sign itself, so it can only have that sign's shape and paint.
+  edit store = set.shops[index]
+  letter = Letter.new(store.sign[at], store.paint, theft.place, spot)
+  store.sign = "{store.sign[..at]} {store.sign[at + 1..]}"
+  set.letters.insert(0, letter)
+
+  set.tally = shopping_list(wanted, set.letters)
+  set.caption = "It takes the {name(letter.glyph)}, and nothing else."
+  set.water.eyes = :glad
+  set.lift_to(flood.sign_lift - 2)
+  set.hold_panel(10)
+  set.settle()
+  set.letters[0].course = :tossed
+  set.hold(5)
+  set.letters[0].course = :afloat
+  set.hold(3)
+}
+
+table name(glyph: u8) -> Text {
+  '.'  => "period"
+  ','  => "comma"
+  '!'  => "exclamation point"
+  '?'  => "question mark"
+  '\'' => "apostrophe"
+  '-'  => "hyphen"
+  '&'  => "ampersand"
+  else => "{Char(glyph)}"
+}
+
+// It's at its deepest by the last shop, but it never rises more than a row for one letter.
+fn swell(edit set: Stage, letter_count: Int) {
+  due = 1 + ((flood.max_depth - 1) * set.letters.size).ceil_div(letter_count)
+  if set.water.depth < due {
+    set.water.depth += 1
+    set.water.sound = "glug"
+    set.settle()
+    set.hold(6)
+  }
+
+  set.hush(:shut)
+}
+
+table pose_for(mood: Mood) -> Pose {
+  :proud => :proud
+  :shrug => :shrug
+  :cheer => :cheer
+  :glare => :glare
+  :faint => :faint
+}
+
+fn react(edit set: Stage, index: Int, joke: Joke) {
+  set.shops[index].sign = joke.robbed()
+  set.shops[index].speech = ""
+  set.shops[index].pose = :reading
+  set.caption = "{joke.sign} is left saying {joke.robbed()}."
+  set.hold(24)
+
+  set.shops[index].pose = :watching
+  set.shops[index].prop = joke.prop
+  if joke.prop is not none {
+    for rows in 0..=shop.prop_height {
+      set.shops[index].prop_rows = rows
+      set.hold(3)
+    }
+  }
+
+  set.shops[index].pose = pose_for(joke.mood)
+  set.shops[index].speech = joke.quip
+  set.hush(:glad)
+  set.hold_panel(16 + joke.quip.size / 2)
+}
+
+fn spread_and_sink(edit set: Stage, wanted: Phrase) {
+  set.frame_flats()
+  set.flow_to(set.land.flats() - 12, 2)
+  set.caption = "That's everything on the list. It makes a run for the flats."
+  set.tally = ""
+  set.flow_to(set.land.flats() + 48, 2)
+  set.hold_panel(10)
+
+  set.caption = "It spreads out..."
+  set.water.sound = "ahhh"
+  for percent in 0..=100 by 4 {
+    set.pool.percent = percent
+    set.hold(1)
+  }
+
+  // The letters set off one at a time, so that the eye can follow each to its place.
+  set.hush(:shut)
+  for place, spot in flats.lay_out(wanted, set.land.flats()) {
+    for edit letter in set.letters {
+      if letter.place == place { letter.course = :bound_for(spot) }
+    }
+
+    set.hold(5)
+    if place == wanted.size / 2 { set.hold_panel(1) }
+  }
+
+  while set.letters.any(letter => letter.course != :bound_for(letter.spot)) { set.hold(1) }
+  set.hold(10)
+  sink(edit set)
+}
+
+fn sink(edit set: Stage) {
+  set.caption = "It spreads out... and sinks away."
+  set.pool.is_sinking = true
+  set.water.depth = 0
+  set.settle()
+  for percent in reverse 5..=50 {
+    set.pool.percent = 2 * percent
+    set.hold(1)
+  }
+
+  set.hush(:wink)
+  set.hold(14)
+  set.water.sound = "blub"
+  set.hold(8)
+  set.pool.percent = 0
+  set.caption = "It left a note."
+  set.tally = "{set.letters.size.with_noun("sign", "signs")} robbed. Nothing left over."
+  set.hold_panel(1)
+}

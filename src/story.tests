@@ -1,0 +1,107 @@
+// These watch the pictures as a viewer would, and hold them to the rules in NOTES.md.
+import ./canvas { Canvas, Cell, Spot }
+
+const samples: List<Text> = ["I", "COLD PLANTS", "IT'S 9, JO!", "ZZZZZ", "QUICK, FIX A WEB & MUG?"]
+
+// Reads the painted letters in the picture, from the top left.
+fn painted_letters(picture: Canvas) -> List<(Spot, Cell)> {
+  var found = List<(Spot, Cell)>()
+  for y in 0..=canyon.last_row {
+    for x in picture.left..picture.right() {
+      if picture.get(x, y) is some(cell) and cell.paint.is_bold and cell.glyph is '!'..='Z' {
+        found.push((Spot { x, y }, cell))
+      }
+    }
+  }
+
+  found
+}
+
+fn last_picture(film: Film) -> Canvas { film.scenes[film.scenes.size - 1].draw(film.land) }
+
+fn read_note(picture: Canvas) -> Text {
+  var note = "", last: Spot? = none
+  for (spot, cell) in painted_letters(picture) {
+    if last is some(before) and (spot.y != before.y or spot.x > before.x + 4) { note.push(' ') }
+    note.push_char(cell.glyph)
+    last = spot
+  }
+
+  note
+}
+
+test "the note in the mud says the phrase" {
+  wanted = each(samples + ["THE QUICK BROWN FOX JUMPS OVER THE LAZY DOG 0123456789 .,!?-"])
+  expect read_note(last_picture(tell(wanted, each(1..4)))) == wanted
+}
+
+// Runs the film backward from the note, and follows each letter by its shape and paint alone.
+// Returns what each one's sign said when the letter was last seen on it.
+fn trace_to_signs(film: Film) -> List<Text> {
+  var followed = painted_letters(last_picture(film)), signs = List<Text>()
+  for index, scene in reverse film.scenes {
+    seen = painted_letters(scene.draw(film.land))
+    var still_loose = List<(Spot, Cell)>()
+    for (was, cell) in followed {
+      near = seen.filter(((spot, other)) => {
+        other == cell and (spot.x - was.x).abs() <= 8 and (spot.y - was.y).abs() <= 1
+      })
+
+      (spot, _) = near.first() else panic("lost {cell.glyph} at frame {index}")
+      row = seen.filter(((at, other)) => at.y == spot.y and other.paint == cell.paint)
+      if row.size == 1 {
+        still_loose.push((spot, cell))
+      } else {
+        signs.push(row.map(((_, other)) => "{other.glyph}").join(""))
+      }
+    }
+
+    followed = still_loose
+  }
+
+  expect followed.is_empty()
+  signs
+}
+
+test "each letter can be followed from the mud back to a sign of its own" {
+  set_time_limit(120s)
+  wanted = each(samples)
+  signs = trace_to_signs(tell(wanted, 1))
+  expect signs.size == wanted.replace(" ", "").size
+  expect signs.all(sign => jokes.stock.any(joke => joke.sign.replace(" ", "") == sign))
+}
+
+test "signs lose the phrase's letters and no others, and never while the keeper looks" {
+  wanted = each(samples)
+  var first_said = Map<Int, Text>(), last_said = Map<Int, Text>()
+  for scene in tell(wanted, each(1..4)).scenes {
+    for store in scene.shops {
+      _ = first_said.get_or_insert(store.left, store.sign)
+      before = last_said.get_or_insert(store.left, store.sign)
+      if store.sign.replace(" ", "") != before.replace(" ", "") { expect not store.pose.is_looking }
+      last_said[store.left] = store.sign
+    }
+  }
+
+  left_and_taken = last_said.values().join("") + wanted
+  expect left_and_taken.replace(" ", "").bytes.sorted()
+    == first_said.values().join("").replace(" ", "").bytes.sorted()
+
+  for left, sign in last_said {
+    expect sign == first_said[left]
+      or jokes.stock.any(joke => joke.sign == first_said[left] and joke.robbed() == sign)
+  }
+}
+
+test "the water only swells on its way down the canyon" {
+  scenes = tell("COLD PLANTS", 1).scenes.filter(scene => not scene.pool.is_sinking)
+  depths = scenes.map(scene => scene.water.depth)
+  expect depths.is_sorted() and depths.first() == 1 and depths.last() == flood.max_depth
+}
+
+test "the owner of PANTS FOR SALE pauses, and then hangs out some trousers" {
+  shops = tell("L", 1).scenes.flat_map(scene => scene.shops)
+  robbed = shops.filter(store => store.sign == "PANTS FOR SALE")
+  expect robbed[..20].all(store => store.prop is none)
+  expect robbed.last()?.prop == :trousers
+}
