@@ -21,6 +21,7 @@ pub data Flood {
   depth: Int = 1,
   lift: Int = 0,  // how many rows its snout is above the floor
   is_facing_back: Bool = false,
+  is_spouting: Bool = false,
   eyes: Eyes = :open,
   sound: Text = "",
 }
@@ -86,6 +87,11 @@ pub fn Flood.draw_head(self, edit picture: Canvas, land: Canyon, tick: Int) {
     picture.write(@nose - 5, snout, "<:~~~~)", skin)
   } else {
     picture.write(@nose - 2, snout, "(~~~~:>", skin)
+  }
+
+  if @is_spouting {
+    spray = if tick / 3 % 2 == 0 { [" .'..'. ", "'  ::  '"] } else { [" '.''.' ", ".  ::  ."] }
+    for row, art in spray { picture.sketch(@nose - 4, crown.y - 1 + row, art, ripple) }
   }
 
   // Below the bank it speaks ahead of itself. Higher up, that would hide the shop.

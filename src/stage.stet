@@ -31,8 +31,6 @@ pub fn Stage.new(take land: Canyon, take shops: List<Shop>, letter_count: Int) -
 
 pub fn Stage.film(take self) -> Film { Film { land: take @land, scenes: take @scenes } }
 
-pub fn Stage.frame_shop(edit self, index: Int) { @focus = canyon.shop_left(index) }
-
 pub fn Stage.frame_flats(edit self) { @focus = @land.flats() + @margin }
 
 // Films one frame, in which the nose moves this many columns.
@@ -75,6 +73,16 @@ pub fn Stage.flow_to(edit self, column: Int, speed: Int) {
     @water.lift += (@water.resting_lift() - @water.lift).sign()
     @shoot((column - @water.nose).clamp(-speed, speed))
   }
+}
+
+// Flows on to a shop's first post. By then, the shop before has finished talking.
+pub fn Stage.arrive(edit self, index: Int) {
+  @hush(:open)
+  @focus = @shops[index].left
+
+  // A trickle creeps, and a flood runs.
+  @flow_to(@focus - 5, if @water.depth == 1 { 1 } else { 2 })
+  if index > 0 { @shops[index - 1].speech = "" }
 }
 
 // Moves to a column without lowering its head or turning it.

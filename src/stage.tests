@@ -1,21 +1,27 @@
 import random
 import ./canvas
 
-fn empty_stage() -> Stage {
+fn two_shops() -> Stage {
   var rng = random.new(1)
-  Stage.new(Canyon.new(2, edit rng), [], 3)
+  land = Canyon.new(2, edit rng)
+  shops = List.filled_by(2, index => {
+    left = canyon.shop_left(index)
+    Shop.new(left, land.bank(left), "OPEN", 0, canvas.Paint { ink: 16, ground: 226 })
+  })
+
+  Stage.new(land, shops, 3)
 }
 
 test "the camera stops with the shop in the middle, however far the flood goes" {
-  var stage = empty_stage()
-  stage.frame_shop(1)
+  var stage = two_shops()
+  stage.arrive(1)
   stage.flow_to(canyon.shop_left(1) + each(0, 20), 2)
   stage.hold(1)
   expect canyon.shop_left(1) - stage.left == (canvas.width - shop_width) / 2
 }
 
 test "the flood turns its head to double back" {
-  var stage = empty_stage()
+  var stage = two_shops()
   stage.flow_to(40, 2)
   stage.flow_to(35, 1)
   stage.caption = "Back again."

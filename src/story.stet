@@ -2,6 +2,7 @@
 import random
 import ./canvas
 import ./canyon { Canyon }
+import ./feints { Distraction }
 import ./flats
 import ./flood
 import ./heist { Theft }
@@ -25,13 +26,14 @@ pub fn tell(wanted: Phrase, seed: Int) -> Film {
     Shop.new(left, land.bank(left), thefts[index].joke.sign, thefts[index].joke.at, paints[index])
   })
 
+  routines = feints.deal(thefts.size, edit rng)
   first_distraction = rng.below(Distraction.all.size)
   var set = Stage.new(land, shops, thefts.size)
   set.tally = shopping_list(wanted, [])
   poke_nose_in(edit set)
   for index, theft in thefts {
-    arrive(edit set, index)
-    distract(edit set, index, Distraction.all[(index + first_distraction) % Distraction.all.size])
+    distraction = Distraction.all[(index + first_distraction) % Distraction.all.size]
+    routines[index].play(edit set, index, theft.joke.at, distraction)
     pinch(edit set, index, theft, wanted)
     swell(edit set, thefts.size)
     react(edit set, index, theft.joke)
@@ -65,38 +67,6 @@ fn poke_nose_in(edit set: Stage) {
   set.hold_panel(8)
   set.hush(:sly)
   set.hold(12)
-}
-
-// A trickle creeps, and a flood runs.
-fn pace(water: flood.Flood) -> Int {
-  if water.depth == 1 { 1 } else { 2 }
-}
-
-fn arrive(edit set: Stage, index: Int) {
-  set.hush(:open)
-  set.frame_shop(index)
-  set.flow_to(set.shops[index].left - 5, pace(set.water))
-}
-
-table Distraction | pose: Pose | speech: Str               | caption: Str {
-  stockroom       | :turned    | "Did someone ring?"       | "It waits... and the shopkeeper turns around."
-  nap             | :asleep    | ""                        | "It waits... and the shopkeeper nods off."
-  news            | :hidden    | "Still no rain, it says." | "It waits... and up goes the newspaper."
-  sneeze          | :sneezing  | "Ah... ahh... AHHH..."    | "It waits... and nobody can sneeze with their eyes open."
-  counting        | :turned    | "Forty-one, forty-two..." | "It waits... and the shopkeeper starts counting the stock."
-}
-
-fn distract(edit set: Stage, index: Int, distraction: Distraction) {
-  set.hush(:shut)
-  set.shops[index].pose = :squinting
-  set.caption = "It waits..."
-  set.hold(14)
-  set.shops[index].pose = distraction.pose
-  set.shops[index].speech = distraction.speech
-  set.caption = distraction.caption
-  set.hold(10)
-  set.hush(:wink)
-  set.hold_panel(10)
 }
 
 fn pinch(edit set: Stage, index: Int, theft: Theft, wanted: Phrase) {
