@@ -1,8 +1,9 @@
 // The script of the show. Times are in frames, of which there are twenty a second.
 import random
-import ./canvas
+import ./canvas { Paint }
 import ./canyon { Canyon }
-import ./feints { Distraction }
+import ./decoys { Decoy }
+import ./feints { Distraction, Feint }
 import ./flats
 import ./flood
 import ./heist { Theft }
@@ -15,32 +16,55 @@ import ./stage { Stage }
 
 pub const frame_time = 50ms
 
+type Stop = rob(Theft, Paint, Feint) | pass(Decoy)
+
 // The same phrase and seed always give the same film.
 pub fn tell(wanted: Phrase, seed: Int) -> Film {
   var rng = random.new(seed)
   thefts = heist.plan(wanted, edit rng)
-  paints = heist.paints(edit rng)
-  land = Canyon.new(thefts.size, edit rng)
-  shops = List.filled_by(thefts.size, index => {
-    left = canyon.shop_left(index)
-    Shop.new(left, land.bank(left), thefts[index].joke.sign, thefts[index].joke.at, paints[index])
-  })
-
-  routines = feints.deal(thefts.size, edit rng)
+  stops = route(thefts, edit rng)
+  land = Canyon.new(stops.size, edit rng)
+  shops = List.filled_by(stops.size, index => build_shop(stops[index], index, land))
   first_distraction = rng.below(Distraction.all.size)
+
   var set = Stage.new(land, shops, thefts.size)
   set.tally = shopping_list(wanted, [])
   poke_nose_in(edit set)
-  for index, theft in thefts {
-    distraction = Distraction.all[(index + first_distraction) % Distraction.all.size]
-    routines[index].play(edit set, index, theft.joke.at, distraction)
-    pinch(edit set, index, theft, wanted)
-    swell(edit set, thefts.size)
-    react(edit set, index, theft.joke)
+  for index, stop in stops {
+    match stop {
+      :pass(decoy) => decoy.pass_by(edit set, index)
+      :rob(theft, _, feint) => {
+        distraction = Distraction.all[(index + first_distraction) % Distraction.all.size]
+        feint.play(edit set, index, theft.joke.at, distraction)
+        pinch(edit set, index, theft, wanted)
+        swell(edit set, thefts.size)
+        react(edit set, index, theft.joke)
+      }
+    }
   }
 
   spread_and_sink(edit set, wanted)
   set.film()
+}
+
+fn route(thefts: [Theft], edit rng: random.Rng) -> List<Stop> {
+  paints = heist.paints(edit rng)
+  routines = feints.deal(thefts.size, edit rng)
+  var stops = List<Stop>()
+  for index, slot in decoys.scatter(thefts.size, edit rng) {
+    if slot is some(decoy) { stops.push(:pass(decoy)) }
+    stops.push(:rob(thefts[index], paints[index], routines[index]))
+  }
+
+  stops
+}
+
+fn build_shop(stop: Stop, index: Int, land: Canyon) -> Shop {
+  left = canyon.shop_left(index)
+  match stop {
+    :rob(theft, paint, _) => Shop.new(left, land.bank(left), theft.joke.sign, theft.joke.at, paint)
+    :pass(decoy) => Shop.new(left, land.bank(left), decoy.sign, 0, decoy.paint())
+  }
 }
 
 fn shopping_list(wanted: Phrase, taken: [Letter]) -> Text {

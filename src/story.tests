@@ -105,3 +105,12 @@ test "the owner of PANTS FOR SALE pauses, and then hangs out some trousers" {
   expect robbed[..20].all(store => store.prop is none)
   expect robbed.last()?.prop == :trousers
 }
+
+test "some shops are passed by, and keep their signs" {
+  scenes = tell("HI", each(1..4)).scenes
+  met = Decoy.all.filter(decoy => scenes.any(scene => scene.caption == decoy.caption))
+  expect met.size == 1
+
+  shops = scenes.flat_map(scene => scene.shops).filter(store => store.paint == met[0].paint())
+  expect not shops.is_empty() and shops.all(store => store.sign == met[0].sign)
+}
