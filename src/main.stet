@@ -7,12 +7,31 @@ import ./story
 
 // A flash flood steals the letters of your phrase from a canyon of shop signs.
 data Options {
-  words: List<Text>,  // the phrase, which is asked for if it's left out
-  seed: Int?,         // play the same show each time
-  color: Bool,        // use color even in a pipe or a file
+  words: List<Text>,   // the phrase, which is asked for if it's left out
+  seed: Int?,          // play the same show each time
+  speed: Speed = 100,  // as a percentage of the usual pace
+  strip: Bool,         // print a comic strip, and don't animate
+  color: Bool,         // use color even in a pipe or a file
 }
 
-Options is cli.Cli { words as "WORD", seed as "--seed N" }
+Options is cli.Cli {
+  words as "WORD", seed as "--seed N", speed as "--speed PERCENT"
+}
+
+type Speed = Int where it >= 1, "must be at least 1"
+
+fn choose_style(options: Options) -> player.Style {
+  palette = terminal.palette(:output)
+  is_animated = palette is not :plain and not options.strip
+  if is_animated and not player.fits_terminal() {
+    io.print_error("The animation needs a window of 80 by 24, so here's a comic strip.")
+  }
+
+  player.Style {
+    is_colored: options.color or palette is not :plain | :no_color,
+    frame_time: if is_animated { story.frame_time * 100 / options.speed } else { none },
+  }
+}
 
 type Outcome = played | blank | refused
 
@@ -24,7 +43,7 @@ fn perform(line: [u8], options: Options) -> Outcome {
 
   wanted = parsed else return :blank
   film = story.tell(wanted, options.seed else Random.below(1 << 32))
-  player.print_strip(film, options.color or terminal.palette(:output) is not :plain | :no_color)
+  player.play(film, choose_style(options))
   :played
 }
 

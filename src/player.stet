@@ -1,12 +1,40 @@
 // Prints a film, in whole lines.
+import tasks
+import ./canvas
 import ./scene { Film }
 
-// Prints the main frames one below another, with no waiting.
-pub fn print_strip(film: Film, is_colored: Bool) {
-  for frame in film.scenes {
-    if not frame.is_panel { continue }
-    picture = frame.draw(film.land)
-    lines = if is_colored { picture.colored_lines() } else { picture.plain_lines() }
-    Console.print(lines.join("\n") + "\n")
+pub data Style {
+  is_colored: Bool,
+  frame_time: Duration?,  // none for a comic strip
+}
+
+// A terminal that doesn't know its size is taken to be the usual one.
+pub fn fits_terminal() -> Bool {
+  match Terminal.size(:output) {
+    :ok(columns, rows) => columns > canvas.width and rows > canvas.height
+    :unknown => true
   }
+}
+
+// Prints each frame over the one before. Without a frame time, or while the window is too small for
+// that, it prints just the main frames, one below another, and doesn't wait.
+pub fn play(film: Film, style: Style) {
+  var is_over_last_frame = false
+  for frame in film.scenes {
+    if style.frame_time is some(frame_time) and fits_terminal() {
+      started = Clock.monotonic()
+      rewind = if is_over_last_frame { "\r\u{1b}[{canvas.height}A" } else { "" }
+      lines = lines_of(frame.draw(film.land), style).map(line => line + "\u{1b}[K")
+      Console.print(rewind + lines.join("\n"))
+      is_over_last_frame = true
+      if tasks.sleep(max(frame_time - (Clock.monotonic() - started), 0s)) is not :woke { return }
+    } else if frame.is_panel {
+      Console.print(lines_of(frame.draw(film.land), style).join("\n") + "\n")
+      is_over_last_frame = false
+    }
+  }
+}
+
+fn lines_of(picture: canvas.Canvas, style: Style) -> List<Text> {
+  if style.is_colored { picture.colored_lines() } else { picture.plain_lines() }
 }
