@@ -1,0 +1,89 @@
+#!/usr/bin/env python3
+# Plays the longest phrases on a real 80 by 24 terminal, and follows every letter through what's
+# printed, from the mud back to its sign.
+import fcntl
+import os
+import pty
+import re
+import struct
+import subprocess
+import sys
+import termios
+
+REWIND = "\r\x1b[23A"
+RUN = re.compile(r"\x1b\[0;38;5;(\d+;48;5;\d+)(;1)?m([^\x1b]*)")
+LETTER = re.compile(r"[!-Z]")
+
+
+def watch(phrase, seed, columns=80, rows=24):
+    screen, program_side = pty.openpty()
+    fcntl.ioctl(program_side, termios.TIOCSWINSZ, struct.pack("HHHH", rows, columns, 0, 0))
+    program = subprocess.Popen(
+        [os.environ["PROGRAM"], "--seed", str(seed), "--speed", "1000000"],
+        stdin=program_side, stdout=program_side, stderr=program_side,
+        env={"TERM": "xterm-256color"},
+    )
+    os.close(program_side)
+    os.write(screen, phrase.encode() + b"\n\x04")  # Ctrl-D leaves once the show is over.
+    chunks = []
+    try:
+        while chunk := os.read(screen, 1 << 16):
+            chunks.append(chunk)
+    except OSError:  # This is how Linux says that the program has closed its side.
+        pass
+    os.close(screen)
+    assert program.wait() == 0
+    return b"".join(chunks).decode()
+
+
+# Returns the painted letters as (glyph, paint, x, y), in reading order.
+def painted_letters(frame):
+    lines = [runs for runs in map(RUN.findall, frame.split("\n")) if runs]
+    assert len(lines) == 23
+    found = []
+    for y, runs in enumerate(lines):
+        x = 0
+        for paint, is_bold, text in runs:
+            if is_bold:
+                found += [(m[0], paint, x + m.start(), y) for m in LETTER.finditer(text)]
+            x += len(text)
+        assert x == 79
+    return found
+
+
+def follow_letters(phrase, seed):
+    frames = watch(phrase, seed).split(REWIND)
+    note = painted_letters(frames[-1])
+    assert "".join(glyph for glyph, *_ in note) == phrase.upper().replace(" ", "")
+    loose = {paint: (glyph, x, y) for glyph, paint, x, y in note}
+    assert len(loose) == len(note), "two letters share a paint"
+
+    for frame in reversed(frames):
+        by_paint = {}
+        for glyph, paint, x, y in painted_letters(frame):
+            by_paint.setdefault(paint, []).append((glyph, x, y))
+        for paint, (glyph, was_x, was_y) in list(loose.items()):
+            alike = by_paint.get(paint, [])
+            near = [
+                (other, x, y) for other, x, y in alike
+                if other == glyph and abs(x - was_x) <= 8 and abs(y - was_y) <= 1
+            ]
+            assert near, f"lost {glyph} at {was_x}, {was_y} in {phrase!r} with seed {seed}"
+            if sum(y == near[0][2] for _, _, y in alike) > 1:
+                del loose[paint]  # It's back among the other letters of its sign.
+            else:
+                loose[paint] = near[0]
+    assert not loose, f"these came from no sign: {loose}"
+
+
+def main(seed):
+    follow_letters("AbcdefghijklmnopqrstuvwxyZ0123456789.,!?'-&eeeeeeeeeeeeeeeee", seed)
+    follow_letters("Happy birthday to the best grandmother in the whole canyon!!", seed)
+
+    cramped = watch("hi", seed, rows=23)
+    assert "needs a window of 80 by 24" in cramped and "It left a note." in cramped
+    assert REWIND not in cramped
+
+
+if __name__ == "__main__":
+    main(int(sys.argv[1]) if len(sys.argv) > 1 else 1)
