@@ -8,7 +8,7 @@ test "every feint shows the sign unharmed, and ends with the keeper looking away
   left = canyon.shop_left(0)
   at = each(0, 10)
   store = Shop.new(left, land.bank(left), "COLD DRINKS", at, Paint { ink: 16, ground: 51 })
-  var set = Stage.new(land, [store], 1)
+  var set = Stage.new(land, [store])
   each(Feint.all).play(edit set, 0, at, each(Distraction.all))
   expect not set.shops[0].pose.is_looking
 

@@ -59,14 +59,14 @@ fn remoteness(x: Int, y: Int, percent: Int, source: Spot, land: Canyon) -> F64 {
   across.powi(4) + down.powi(4) + 0.1 * (F64(x) / 3.0 + F64(y)).sin()
 }
 
-// The mud reaches as far as the water did.
+// The mud reaches as far as the water did. Its marks mustn't look like the note's punctuation.
 pub fn Pool.draw_mud(self, edit picture: Canvas, source: Spot, land: Canyon, letters: [Letter]) {
   if not @is_sinking { return }
 
   for y in canyon.horizon..=canyon.last_row {
     for x in picture.left..picture.right() {
       if remoteness(x, y, 100, source, land) < 1.0 {
-        picture.put(x, y, canyon.speckle(x, y, "._~", 17), Paint { ink: 94, ground: 137 })
+        picture.put(x, y, canyon.speckle(x, y, "_~", 17), Paint { ink: 94, ground: 137 })
       }
     }
   }

@@ -90,8 +90,9 @@ pub fn Flood.draw_head(self, edit picture: Canvas, land: Canyon, tick: Int) {
   }
 
   if @is_spouting {
-    spray = if tick / 3 % 2 == 0 { [" .'..'. ", "'  ::  '"] } else { [" '.''.' ", ".  ::  ."] }
-    for row, art in spray { picture.sketch(@nose - 4, crown.y - 1 + row, art, ripple) }
+    picture.write(@nose - 1, crown.y, "||", skin)
+    picture.write(@nose - 3, crown.y - 1, `.~\/~.`, skin)
+    for x in [@nose - 4, @nose + 3] { picture.put(x, crown.y + tick / 3 % 2, ':', skin) }
   }
 
   // Below the bank it speaks ahead of itself. Higher up, that would hide the shop.

@@ -70,9 +70,10 @@ fn Shop.draw_sign(self, edit picture: Canvas) {
 const shelves: [Str] = [`[] () o`, `i i [_]`, `(_) ooo`, `=== (_)`, `/\ /\ i`, `{} [] !`]
 
 fn Shop.draw_front(self, edit picture: Canvas) {
+  // The awning isn't in the sign's paint, which would hide a letter that's carried across it.
   for column in 0..shop_width {
-    stripe = if column / 2 % 2 == 0 { 255 } else { @paint.ground }
-    picture.put(@left + column, @bank - 5, '_', Paint { ink: 244, ground: stripe })
+    stripe: Color = if column / 2 % 2 == 0 { 187 } else { 144 }
+    picture.put(@left + column, @bank - 5, '_', Paint { ink: 101, ground: stripe })
   }
 
   wood = Paint { ink: timber, ground: indoors }
@@ -103,8 +104,8 @@ fn Shop.draw_speech(self, edit picture: Canvas, speaker: Int) {
   y = @letter_spot(0).y - 2
   paper = Paint { ink: 16, ground: 255 }
 
-  // It sits over the speaker, unless it's too long to do that and stay near the shop.
+  // It sits over the speaker, as far as it can while it stays near the shop and in view.
   x = (speaker - bubble.size / 2).clamp(@left - 4, @left + shop_width + 4 - bubble.size)
-  picture.write(x, y, bubble, paper)
+  picture.write(min(x, picture.right() - bubble.size), y, bubble, paper)
   picture.put(speaker, y + 1, '▼', Paint { ink: paper.ground, ground: @paint.ground })
 }

@@ -7,6 +7,9 @@ import ./scene { Film, Scene }
 import ./shop { Shop }
 import ./canvas
 
+// This puts a shop in the middle of the picture.
+const least_margin = (canvas.width - shop_width) / 2
+
 pub type Stage {
   pub readonly land: Canyon,
   pub shops: List<Shop>,
@@ -15,18 +18,17 @@ pub type Stage {
   pub letters: List<Letter> = [],  // the newest first
   pub caption: Text = "",
   pub tally: Text = "",
-  focus: Int,   // The camera follows the nose as far as this column.
-  margin: Int,  // how many columns it keeps in view behind the nose
+  focus: Int,                  // The camera follows the nose as far as this column.
+  margin: Int = least_margin,  // how many columns it keeps in view behind the nose
   left: Int,
   scenes: List<Scene> = [],
 }
 
 // The flood starts just out of sight.
-pub fn Stage.new(take land: Canyon, take shops: List<Shop>, letter_count: Int) -> Stage {
-  margin = max(loot.trail(letter_count), (canvas.width - shop_width) / 2)
+pub fn Stage.new(take land: Canyon, take shops: List<Shop>) -> Stage {
   focus = canyon.shop_left(0)
-  left = focus - margin
-  Stage { land, shops, water: Flood { nose: left - 6 }, focus, margin, left }
+  left = focus - least_margin
+  Stage { land, shops, water: Flood { nose: left - 6 }, focus, left }
 }
 
 pub fn Stage.film(take self) -> Film { Film { land: take @land, scenes: take @scenes } }
@@ -79,6 +81,7 @@ pub fn Stage.flow_to(edit self, column: Int, speed: Int) {
 pub fn Stage.arrive(edit self, index: Int) {
   @hush(:open)
   @focus = @shops[index].left
+  @margin = max(least_margin, loot.trail(@letters.size + 1))  // It may take one more here.
 
   // A trickle creeps, and a flood runs.
   @flow_to(@focus - 5, if @water.depth == 1 { 1 } else { 2 })

@@ -9,7 +9,7 @@ fn two_shops() -> Stage {
     Shop.new(left, land.bank(left), "OPEN", 0, canvas.Paint { ink: 16, ground: 226 })
   })
 
-  Stage.new(land, shops, 3)
+  Stage.new(land, shops)
 }
 
 test "the camera stops with the shop in the middle, however far the flood goes" {

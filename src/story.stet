@@ -27,7 +27,7 @@ pub fn tell(wanted: Phrase, seed: Int) -> Film {
   shops = List.filled_by(stops.size, index => build_shop(stops[index], index, land))
   first_distraction = rng.below(Distraction.all.size)
 
-  var set = Stage.new(land, shops, thefts.size)
+  var set = Stage.new(land, shops)
   set.tally = shopping_list(wanted, [])
   poke_nose_in(edit set)
   for index, stop in stops {
@@ -110,7 +110,7 @@ fn pinch(edit set: Stage, index: Int, theft: Theft, wanted: Phrase) {
   set.tally = shopping_list(wanted, set.letters)
   set.caption = "It takes the {name(letter.glyph)}, and nothing else."
   set.water.eyes = :glad
-  set.lift_to(flood.sign_lift - 2)
+  set.lift_to(flood.sign_lift - 3)
   set.hold_panel(10)
   set.settle()
   set.letters[0].course = :tossed
@@ -190,6 +190,7 @@ fn spread_and_sink(edit set: Stage, wanted: Phrase) {
 
   // The letters set off one at a time, so that the eye can follow each to its place.
   set.hush(:shut)
+  set.lift_to(0)
   for place, spot in flats.lay_out(wanted, set.land.flats()) {
     for edit letter in set.letters {
       if letter.place == place { letter.course = :bound_for(spot) }
@@ -208,7 +209,6 @@ fn sink(edit set: Stage) {
   set.caption = "It spreads out... and sinks away."
   set.pool.is_sinking = true
   set.water.depth = 0
-  set.settle()
   for percent in reverse 5..=50 {
     set.pool.percent = 2 * percent
     set.hold(1)

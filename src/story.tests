@@ -114,3 +114,14 @@ test "some shops are passed by, and keep their signs" {
   shops = scenes.flat_map(scene => scene.shops).filter(store => store.paint == met[0].paint())
   expect not shops.is_empty() and shops.all(store => store.sign == met[0].sign)
 }
+
+test "every caption, and whatever is said at the shop in hand, is shown whole" {
+  film = tell("THE QUICK BROWN FOX JUMPS OVER THE LAZY DOG 0123456789 .,!?-", 1)
+  for panel in film.scenes.filter(scene => scene.is_panel) {
+    text = panel.draw(film.land).plain_lines().join("\n")
+    expect text.contains(panel.caption) and text.contains(panel.tally)
+    for store in panel.shops {
+      if store.left >= panel.left { expect text.contains(store.speech) }
+    }
+  }
+}
