@@ -18,15 +18,6 @@ pub fn Letter.new(glyph: u8, paint: Paint, place: Size, spot: Spot) -> Letter {
   Letter { glyph, paint, place, spot }
 }
 
-// Moves it for one frame: `current` columns with the water, and then a little way toward `goal`.
-fn Letter.drift(edit self, current: Int, goal: Spot) {
-  claim @glyph == old @glyph and @paint == old @paint and @place == old @place
-  claim -2 <= @spot.x - (old @spot.x + current) <= 2 and -1 <= @spot.y - old @spot.y <= 1
-
-  x = @spot.x + current
-  @spot = Spot { x: x + (goal.x - x).clamp(-2, 2), y: @spot.y + (goal.y - @spot.y).clamp(-1, 1) }
-}
-
 const first_berth = 8  // columns behind the nose
 const max_spread = 31
 const wobble = 1.5
@@ -44,49 +35,76 @@ fn berth(rank: Int, count: Int, water: Flood, land: Canyon, tick: Int) -> Spot {
 
 fn nearest(value: F64) -> Int { value.round().to_int() else panic("a wobble is small") }
 
-// Moves every letter for one frame, in which the nose has moved `current` columns. The newest
-// letter is the first in the list, and rides nearest the nose.
-pub fn tumble(edit letters: [Letter], water: Flood, current: Int, land: Canyon, tick: Int) {
-  count = letters.size
-  for rank, edit letter in letters {
-    goal = match letter.course {
-      :held => water.crown(land)
-      :tossed => Spot {
-        x: water.nose - first_berth + 2,
-        y: land.floor(water.nose) - water.depth - 4,
-      }
-      :afloat => berth(rank, count, water, land, tick)
-      :bound_for(spot) => spot
-    }
-
-    letter.drift(if letter.course is :bound_for(_) { 0 } else { current }, goal)
+fn goal_of(letters: [Letter], rank: Int, water: Flood, land: Canyon, tick: Int) -> Spot {
+  match letters[rank].course {
+    :held => water.crown(land)
+    :tossed => Spot { x: water.nose - first_berth + 2, y: land.floor(water.nose) - water.depth - 4 }
+    :afloat => berth(rank, letters.size, water, land, tick)
+    :bound_for(spot) => spot
   }
 }
 
-// Where two letters cross, the later one is jostled sideways to the nearest free cell.
-fn untangle(spots: [Spot]) -> List<Spot> {
-  // Every letter gets a cell, and none hides another.
-  claim result.size == spots.size
-  claim every i in 0..result.size {
-    every j in 0..i { result[i] != result[j] }
+spec fn are_apart(letters: [Letter]) -> Bool {
+  every i in 0..letters.size {
+    every j in 0..letters.size { i == j or letters[i].spot != letters[j].spot }
+  }
+}
+
+spec fn is_same_letter(now: Letter, was: Letter) -> Bool {
+  now.glyph == was.glyph and now.paint == was.paint and now.place == was.place
+}
+
+spec fn is_small_step(now: Spot, was: Spot, current: Int) -> Bool {
+  -2 <= now.x - (was.x + current) <= 2 and -1 <= now.y - was.y <= 1
+}
+
+// Moves every letter for one frame, in which the nose has moved `current` columns. The newest
+// letter is the first in the list, and rides nearest the nose.
+pub fn tumble(edit letters: [Letter], water: Flood, current: Int, land: Canyon, tick: Int) {
+  // Each letter keeps its shape and paint, and moves with the water and a small step more.
+  claim every i in 0..letters.size { is_same_letter(letters[i], (old letters)[i]) }
+  claim every i in 0..letters.size {
+    is_small_step(letters[i].spot, (old letters)[i].spot, current)
   }
 
-  var shown = List<Spot>()
-  for spot in spots {
-    var nudge = 0
-    while shown.has(Spot { x: spot.x + nudge, y: spot.y }) {
-      nudge = if nudge > 0 { -nudge } else { 1 - nudge }
+  // No letter moves on top of another.
+  claim if are_apart(old letters) { are_apart(letters) }
+
+  for edit letter in letters { letter.spot.x += current }
+  for rank in 0..letters.size {
+    next = step_toward(goal_of(letters, rank, water, land, tick), letters[rank].spot, letters)
+    letters[rank].spot = next
+  }
+}
+
+// Returns the free cell within a step that's nearest the goal, or `from` if none is nearer.
+fn step_toward(goal: Spot, from: Spot, crowd: [Letter]) -> Spot {
+  claim is_small_step(result, from, 0)
+  claim result == from or every letter in crowd { letter.spot != result }
+
+  var best = from
+  for down in -1..2 {
+    for across in -2..3 {
+      spot = Spot { x: from.x + across, y: from.y + down }
+      if distance(spot, goal) < distance(best, goal) and crowd.all(letter => letter.spot != spot) {
+        best = spot
+      }
     }
-
-    shown.push(Spot { x: spot.x + nudge, y: spot.y })
   }
 
-  shown
+  best
+}
+
+// This is the square of how far apart they look, since a cell is twice as tall as it's wide.
+fn distance(a: Spot, b: Spot) -> Int {
+  across = a.x - b.x
+  down = 2 * (a.y - b.y)
+  across * across + down * down
 }
 
 // Call this last, so that nothing is drawn over a letter.
 pub fn draw(edit picture: Canvas, letters: [Letter]) {
-  for index, spot in untangle(letters.map(letter => letter.spot)) {
-    picture.put(spot.x, spot.y, Char(letters[index].glyph), letters[index].paint)
+  for letter in letters {
+    picture.put(letter.spot.x, letter.spot.y, Char(letter.glyph), letter.paint)
   }
 }

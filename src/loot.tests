@@ -2,17 +2,30 @@ import random
 
 const gilt = Paint { ink: 16, ground: 226 }
 
-test "letters that cross are drawn side by side" {
+test "two letters that meet head on get past each other" {
+  var rng = random.new(1)
+  land = Canyon.new(1, edit rng)
+  ends = [Spot { x: 0, y: 0 }, Spot { x: each(3..12), y: 0 }]
+  var letters = List.filled_by(2, index => Letter.new("AB"[index], gilt, index, ends[index]))
+  for index, edit letter in letters { letter.course = :bound_for(ends[1 - index]) }
+  for tick in 0..10 {
+    tumble(edit letters, Flood { nose: 0 }, 0, land, tick)
+    expect letters[0].spot != letters[1].spot
+  }
+
   var picture = Canvas.new(0)
-  draw(edit picture, "ABCD".bytes.map(glyph => Letter.new(glyph, gilt, 0, Spot { x: 1, y: 0 })))
-  expect picture.plain_lines()[0] == "CABD"
+  draw(edit picture, letters)
+  expect picture.plain_lines()[0] == "B{" ".repeat(ends[1].x - 1)}A"
 }
 
 test "letters fall into the water, and keep tumbling inside it" {
   var rng = random.new(1)
   land = Canyon.new(1, edit rng)
   water = Flood { nose: 50, depth: each(2..=flood.max_depth) }
-  var letters = List.filled(each(1, 7, 60), Letter.new('A', gilt, 0, water.crown(land)))
+
+  // The flood swells by at least a row for every fifteen letters that it takes.
+  count = each(1, 7, 15 * (water.depth - 1))
+  var letters = List.filled(count, Letter.new('A', gilt, 0, water.crown(land)))
   for edit letter in letters { letter.course = :afloat }
   for tick in 0..30 { tumble(edit letters, water, 0, land, tick) }
 

@@ -200,9 +200,19 @@ fn spread_and_sink(edit set: Stage, wanted: Phrase) {
     if place == wanted.size / 2 { set.hold_panel(1) }
   }
 
-  while set.letters.any(letter => letter.course != :bound_for(letter.spot)) { set.hold(1) }
+  wait_for_stragglers(edit set)
   set.hold(10)
   sink(edit set)
+}
+
+fn wait_for_stragglers(edit set: Stage) {
+  while set.letters.any(letter => letter.course != :bound_for(letter.spot)) {
+    before = set.letters.map(letter => letter.spot)
+    set.hold(1)
+    if set.letters.map(letter => letter.spot) == before {
+      panic("the note's places are far enough apart for its letters to get past each other")
+    }
+  }
 }
 
 fn sink(edit set: Stage) {

@@ -44,7 +44,7 @@ fn trace_to_signs(film: Film) -> List<Text> {
     var still_loose = List<(Spot, Cell)>()
     for (was, cell) in followed {
       near = seen.filter(((spot, other)) => {
-        other == cell and (spot.x - was.x).abs() <= 8 and (spot.y - was.y).abs() <= 1
+        other == cell and (spot.x - was.x).abs() <= 4 and (spot.y - was.y).abs() <= 1
       })
 
       (spot, _) = near.first() else panic("lost {cell.glyph} at frame {index}")
@@ -124,4 +124,27 @@ test "every caption, and whatever is said at the shop in hand, is shown whole" {
       if store.left >= panel.left { expect text.contains(store.speech) }
     }
   }
+}
+
+type StockIndex = Int where 0 <= it < jokes.stock.size
+
+test "whatever the phrase, its letters stay in view and end up in order" (
+  first: StockIndex,
+  others: List<StockIndex?>,
+  seed: Int,
+) {
+  set_time_limit(120s)
+  typed = [jokes.stock[first].letter()] + others.first_items(phrase.max_size - 1).map(slot => {
+    if slot is some(index) { jokes.stock[index].letter() } else { ' ' }
+  })
+
+  wanted = phrase.parse(typed) else panic("it isn't blank")
+  film = tell(wanted, seed)
+  for scene in film.scenes {
+    expect scene.letters.all(letter => {
+      0 <= letter.spot.x - scene.left < canvas.width and 0 <= letter.spot.y <= canyon.last_row
+    })
+  }
+
+  expect read_note(last_picture(film)).replace(" ", "") == wanted.replace(" ", "")
 }

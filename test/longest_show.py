@@ -66,7 +66,7 @@ def follow_letters(phrase, seed):
             alike = by_paint.get(paint, [])
             near = [
                 (other, x, y) for other, x, y in alike
-                if other == glyph and abs(x - was_x) <= 8 and abs(y - was_y) <= 1
+                if other == glyph and abs(x - was_x) <= 4 and abs(y - was_y) <= 1
             ]
             assert near, f"lost {glyph} at {was_x}, {was_y} in {phrase!r} with seed {seed}"
             if sum(y == near[0][2] for _, _, y in alike) > 1:
@@ -86,4 +86,5 @@ def main(seed):
 
 
 if __name__ == "__main__":
-    main(int(sys.argv[1]) if len(sys.argv) > 1 else 1)
+    # With seed 24, a letter once jumped across the crowded water.
+    main(int(sys.argv[1]) if len(sys.argv) > 1 else 24)
