@@ -15,3 +15,16 @@
 4. Every robbed sign still reads as real words.
 5. Any letter can be stolen, as often as my phrase needs it.
 6. No letter is taken while its shopkeeper is looking.
+
+## Other rules
+- A phrase is put in capitals, and each run of spaces becomes one, before its length is counted.
+- Letters are stolen in a shuffled order, and only sort themselves out on the flats.
+- C and L come from COLD DRINKS and PLANTS FOR SALE first. A joke is only repeated, at another shop,
+  once all of its letter's jokes have been used.
+- No two robbed shops have the same paint. Up to twenty, no two even have the same color of board.
+- The first shop gets the whole routine: a sniff at the post, a double back and a wait.
+- A phrase of two letters or more passes at least one shop that isn't robbed.
+- Each line of input gets its own show, and a blank line is skipped.
+- A refused phrase gets a message on standard error, and the next line is read. The exit code is
+  then 1, unless the line was typed at a terminal. It's 2 for a bad option or unreadable input.
+- Color always uses the palette of 256, even if the terminal only says that it has 16.

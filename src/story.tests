@@ -148,3 +148,16 @@ test "whatever the phrase, its letters stay in view and end up in order" (
 
   expect read_note(last_picture(film)).replace(" ", "") == wanted.replace(" ", "")
 }
+
+test "without color, nothing comes between the note's letters" {
+  lines = last_picture(tell("HI, JO!", each(1..6))).plain_lines()
+  expect lines.any(line => line.contains("   H   I   ,       J   O   !"))
+}
+
+test "the list is ticked off as the letters are taken" {
+  var tallies = tell("A A", 1).scenes.map(scene => scene.tally)
+  tallies.dedup()
+  expect tallies[0] == "Still to get: A A"
+  expect tallies[1] == "Still to get: · A" or tallies[1] == "Still to get: A ·"
+  expect tallies[2..] == ["Still to get: nothing", "", "2 signs robbed. Nothing left over."]
+}
