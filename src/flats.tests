@@ -1,4 +1,6 @@
 import random
+import ./eyesight
+import ./heist
 
 type WordSize = Int where 1 <= it <= 30
 
@@ -45,3 +47,24 @@ fn cells_wetted(percent: Int) -> Int {
 }
 
 expect 0 == cells_wetted(0) < cells_wetted(20) < cells_wetted(60) < cells_wetted(100)
+
+test "every board stands out from the water, the froth and the mud" {
+  var rng = random.new(1)
+  land = Canyon.new(1, edit rng)
+  source = Spot { x: land.flats() + 45, y: 18 }
+  var picture = Canvas.new(land.flats())
+  half_sunk = Pool { percent: 60, is_sinking: true }
+  half_sunk.draw_mud(edit picture, source, land, [])
+  half_sunk.draw_water(edit picture, source, land, 0)
+
+  var browns = Set<canvas.Color>()
+  for x in land.flats() + 5..picture.right() - 5 {
+    if picture.get(x, middle_row) is some(cell) { browns.add(cell.paint.ground) }
+  }
+
+  expect browns.size == 3
+  for brown in browns {
+    expect heist.paints(edit rng).filter(paint => not eyesight.stands_out(paint.ground, brown))
+      == []
+  }
+}

@@ -49,7 +49,7 @@ pub fn times_told(joke: Joke, thefts: [Theft]) -> Int {
 
 // No board is brown, so that every letter stands out in the water and the mud.
 const light_boards: [Color] = [226, 46, 51, 231, 218, 154, 117, 121, 183, 210]
-const dark_boards: [Color] = [196, 21, 201, 16, 93, 30, 28, 18, 161, 26]
+const dark_boards: [Color] = [196, 21, 164, 16, 93, 30, 28, 18, 161, 26]
 const dark_inks: [Color] = [16, 19, 88]
 const light_inks: [Color] = [231, 226, 123]
 

@@ -1,3 +1,6 @@
+import ./decoys { Decoy }
+import ./eyesight
+
 fn signs_robbed(wanted: Phrase, seed: Int) -> List<Text> {
   var rng = random.new(seed)
   plan(wanted, edit rng).map(theft => theft.joke.sign)
@@ -25,4 +28,19 @@ test "no two robbed shops share a paint" (seed: Int) {
   dealt = paints(edit rng)
   expect Set.of(dealt.map(paint => (paint.ink, paint.ground))).size == phrase.max_size
   expect Set.of(dealt[..20].map(paint => paint.ground)).size == 20
+}
+
+fn every_paint() -> List<Paint> {
+  var rng = random.new(1)
+  paints(edit rng)
+}
+
+test "every sign's lettering can be read on its board" {
+  boards = every_paint() + Decoy.all.map(decoy => decoy.paint())
+  expect boards.filter(paint => not eyesight.is_legible(paint)) == []
+}
+
+test "a shop that's passed by has no robbed shop's ink" {
+  ink = each(Decoy.all).paint().ink
+  expect every_paint().all(paint => paint.ink != ink)
 }
