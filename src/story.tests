@@ -35,6 +35,54 @@ test "the note in the mud says the phrase" {
   expect read_note(last_picture(tell(wanted, each(1..4)))) == wanted
 }
 
+// The mud is smooth between the letters of a line, so without color a letter is whatever is there.
+fn read_plain_note(picture: Canvas) -> Text {
+  letters = painted_letters(picture)
+  lines = picture.plain_lines()
+  var words = List<Text>()
+  for row in letters.chunks_by(((spot, _)) => spot.y) {
+    first = row[0].0
+    last = row[row.size - 1].0
+    line = lines[first.y][first.x - picture.left - 2..].first_bytes(last.x - first.x + 5)
+    for word in line.trim().split_text("    ") {
+      if not word.is_blank() { words.push(word.replace(" ", "")) }
+    }
+  }
+
+  words.join(" ")
+}
+
+// Each scrap is its letter's board: a cell on either side, and torn edges above and below.
+fn check_scraps(picture: Canvas) {
+  for (spot, cell) in painted_letters(picture) {
+    for x in [spot.x - 1, spot.x + 1] {
+      expect picture.get(x, spot.y) == Cell { glyph: ' ', paint: cell.paint }
+    }
+
+    var edges = List<Cell>()
+    for x in spot.x - 1..=spot.x + 1 {
+      if picture.get(x, spot.y - 1) is some(above) and above.glyph == '▄' { edges.push(above) }
+      if picture.get(x, spot.y + 1) is some(below) and below.glyph == '▀' { edges.push(below) }
+    }
+
+    expect edges.size >= 2 and edges.all(edge => edge.paint.ink == cell.paint.ground)
+  }
+}
+
+test "the note's scraps are in the colors of the robbed shops, one for each" {
+  film = tell(each(samples), each(1..3))
+  var signs = Map<Int, Text>(), robbed = Set<Paint>()
+  for scene in film.scenes {
+    for store in scene.shops {
+      if signs.get_or_insert(store.left, store.sign) != store.sign { robbed.add(store.paint) }
+    }
+  }
+
+  scraps = painted_letters(last_picture(film)).map(((_, cell)) => cell.paint)
+  expect Set.of(scraps) == robbed and scraps.size == robbed.size
+  check_scraps(last_picture(film))
+}
+
 // Runs the film backward from the note, and follows each letter by its shape and paint alone.
 // Returns what each one's sign said when the letter was last seen on it.
 fn trace_to_signs(film: Film) -> List<Text> {
@@ -126,9 +174,30 @@ test "every caption, and whatever is said at the shop in hand, is shown whole" {
   }
 }
 
+// A word of more than 22 letters goes on in the next line, which a reader takes for a space.
+fn as_read(wanted: Phrase) -> Text {
+  wanted.words()
+    .list()
+    .flat_map(word => word.bytes.chunks(22).map(part => part.utf8_lossy()))
+    .join(" ")
+}
+
+fn check_show(wanted: Phrase, seed: Int) {
+  film = tell(wanted, seed)
+  for scene in film.scenes {
+    expect scene.letters.all(letter => {
+      0 <= letter.spot.x - scene.left < canvas.width and 0 <= letter.spot.y <= canyon.last_row
+    })
+  }
+
+  expect read_note(last_picture(film)) == as_read(wanted)
+  expect read_plain_note(last_picture(film)) == as_read(wanted)
+  check_scraps(last_picture(film))
+}
+
 type StockIndex = Int where 0 <= it < jokes.stock.size
 
-test "whatever the phrase, its letters stay in view and end up in order" (
+test "whatever the phrase, its letters stay in view, and the note has its words" (
   first: StockIndex,
   others: List<StockIndex?>,
   seed: Int,
@@ -138,15 +207,24 @@ test "whatever the phrase, its letters stay in view and end up in order" (
     if slot is some(index) { jokes.stock[index].letter() } else { ' ' }
   })
 
-  wanted = phrase.parse(typed) else panic("it isn't blank")
-  film = tell(wanted, seed)
-  for scene in film.scenes {
-    expect scene.letters.all(letter => {
-      0 <= letter.spot.x - scene.left < canvas.width and 0 <= letter.spot.y <= canyon.last_row
-    })
-  }
+  check_show(phrase.parse(typed) else panic("it isn't blank"), seed)
+}
 
-  expect read_note(last_picture(film)).replace(" ", "") == wanted.replace(" ", "")
+// These are on either side of each limit in the layout, which drawn phrases seldom reach.
+const awkward: List<Text> = [
+  "{"A".repeat(17)} {"B".repeat(16)}",
+  "{"A".repeat(17)} {"B".repeat(17)}",
+  "A {"B".repeat(18)}",
+  "A {"B".repeat(22)} C {"D".repeat(22)} E",
+  "A {"B".repeat(23)} C",
+  "A {"B".repeat(44)} C",
+  ".".repeat(60),
+  "A ".repeat(29) + "BC",
+]
+
+test "the longest words and the tallest notes keep their spaces" {
+  set_time_limit(120s)
+  check_show(each(awkward), 1)
 }
 
 test "without color, nothing comes between the note's letters" {
