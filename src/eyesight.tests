@@ -1,6 +1,8 @@
-// What a viewer makes of the palette's numbers.
+// What a viewer makes of a picture, judged without asking the code that drew it.
 import colors
-import ./canvas { Color, Paint }
+import ./canvas { Canvas, Color, Paint }
+import ./canyon { shop_width }
+import ./shop { Shop }
 
 // A terminal's theme chooses the first sixteen colors, so nobody can say how they'd look.
 fn rgb(color: Color) -> colors.Color {
@@ -42,3 +44,20 @@ pub fn stands_out(color: Color, behind: Color) -> Bool {
 expect is_legible(Paint { ink: 16, ground: 226 }) and is_legible(Paint { ink: 255, ground: 21 })
 expect not is_legible(Paint { ink: each(226, 231), ground: 226 })
 expect stands_out(21, 94) and not stands_out(130, 94)
+
+// A person has to look at each face that's added here, and agree that it can't see the sign. These
+// are out cold, the back of a head, asleep, behind a newspaper and in the middle of a sneeze.
+const unseeing_faces: List<Text> = ["(x.x)", "(###)", "(-.-)", "|==|==|", "(>.<)"]
+
+// Only the keeper's corner is read, since a prop can have a face too.
+pub fn keeper_looks_away(picture: Canvas, store: Shop) -> Bool {
+  first = store.left + if store.is_keeper_on_left { 2 } else { shop_width - 9 }
+  var figure = ""
+  for y in store.bank - 4..store.bank {
+    for x in first..first + 7 { figure.push_char(picture.get(x, y)?.glyph else ' ') }
+    figure.push('\n')
+  }
+
+  has_an_open_eye = ["o", "O", "°"].any(eye => figure.contains(eye))
+  unseeing_faces.any(face => figure.contains(face)) and not has_an_open_eye
+}

@@ -1,3 +1,4 @@
+import ./eyesight
 import ./jokes
 
 const gilt = Paint { ink: 16, ground: 226 }
@@ -28,4 +29,9 @@ test "the trousers come down legs first" {
   shop.prop_rows = prop_height
   expect drawn(shop).plain_lines()[8].contains("|==o==|")
   expect drawn(shop).plain_lines()[10].contains("|_| |_|")
+}
+
+test "a pose only counts as not looking if that's how its face is drawn" {
+  shop = Shop { ..Shop.new(4, 11, "COLD DRINKS", each(0, 10), gilt), pose: each(Pose.all) }
+  expect eyesight.keeper_looks_away(drawn(shop), shop) == not shop.pose.is_looking
 }

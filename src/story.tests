@@ -1,5 +1,6 @@
 // These watch the pictures as a viewer would, and hold them to the rules in NOTES.md.
 import ./canvas { Canvas, Cell, Spot }
+import ./eyesight
 
 const samples: List<Text> = ["I", "COLD PLANTS", "IT'S 9, JO!", "ZZZZZ", "QUICK, FIX A WEB & MUG?"]
 
@@ -139,6 +140,26 @@ test "signs lose the phrase's letters and no others, and never while the keeper 
     expect sign == first_said[left]
       or jokes.stock.any(joke => joke.sign == first_said[left] and joke.robbed() == sign)
   }
+}
+
+test "the keeper's face is drawn looking away, just before each letter goes and just after" {
+  wanted = each(samples)
+  film = tell(wanted, each(1..4))
+  var thefts = 0
+  for index in 1..film.scenes.size {
+    before = film.scenes[index - 1]
+    after = film.scenes[index]
+    if after.letters.size == before.letters.size { continue }
+
+    thefts += 1
+    for scene in [before, after] {
+      store = scene.shops.first_where(store => store.paint == after.letters[0].paint)
+        else panic("the robbed shop is in view")
+      expect eyesight.keeper_looks_away(scene.draw(film.land), store)
+    }
+  }
+
+  expect thefts == wanted.replace(" ", "").size
 }
 
 test "the water only swells on its way down the canyon" {
