@@ -64,3 +64,74 @@ test "at a terminal it asks, and asks again after a refusal and after a show" wi
     expect not shown.contains("\u{1b}[23A")
   })
 }
+
+const rewind = "\u{1b}[23A"
+const color_code = "\u{1b}[0;38;5;"
+
+// Plays a show on a terminal, and returns whether it had color and whether it was animated.
+fn style_on_terminal(settings: Str, options: Str) -> (Bool, Bool) {
+  run = run_command("{settings} --seed 1 {options} l", has_terminal: true)
+  expect run.exit_code == 0 and run.stdout.contains("It left a note.")
+  (run.stdout.contains(color_code), run.stdout.contains(rewind))
+}
+
+test "NO_COLOR takes the color from a terminal's show, unless it's asked for" with scenarios {
+  on_machine(() => {
+    expect style_on_terminal("", "") == (true, true)
+    expect style_on_terminal("NO_COLOR=1", "") == (false, true)
+    expect style_on_terminal("NO_COLOR=1", "--color") == (true, true)
+    expect style_on_terminal("", "--strip") == (true, false)
+    expect style_on_terminal("NO_COLOR=1", "--strip") == (false, false)
+    expect style_on_terminal("TERM=dumb", "") == (false, false)
+  })
+}
+
+test "a bad option exits with 2, and plays nothing" with scenarios {
+  on_machine(() => {
+    for option in ["--speed 0", "--speed fast", "--seed x", "--loud"] {
+      run = run_command("{option} hi")
+      expect run.exit_code == 2 and run.stdout == ""
+      expect run.stderr.starts_with("flood: ") and run.stderr.contains(option.cut(' ').0)
+    }
+  })
+}
+
+test "a blank argument, or a line that isn't text, exits with 1" with scenarios {
+  on_machine(() => {
+    expect run_command("' '")
+      == CommandResult { exit_code: 1, stderr: "There's nothing there to spell.\n" }
+    expect run_command("", input: [0xff, '\n'])
+      == CommandResult { exit_code: 1, stderr: "That isn't UTF-8 text.\n" }
+  })
+}
+
+test "a refusal at a terminal doesn't spoil the exit code" with scenarios {
+  on_machine(() => {
+    process = start_command("", has_terminal: true)
+    process.type_text("é\n")
+    process.close_input()
+    expect process.wait_for_exit(1s) == 0
+    expect process.terminal_output().contains("No sign in the canyon")
+  })
+}
+
+test "a window that shrinks gets the rest as a strip, and the next show if it grows"
+    with scenarios {
+  (columns, rows) = each((79, 24), (80, 23))
+  on_machine(() => {
+    process = start_command("--seed 1", has_terminal: true)
+    process.type_text("l\n")
+    expect becomes_true(1s, () => process.terminal_output().contains(rewind))
+
+    process.resize(columns, rows)
+    rewinds = process.terminal_output().count(rewind)
+    expect becomes_true(1s, () => process.terminal_output().contains("It left a note."))
+    expect process.terminal_output().count(rewind) == rewinds
+
+    process.resize(80, 24)
+    process.type_text("l\n")
+    process.close_input()
+    expect process.wait_for_exit(1m) == 0
+    expect process.terminal_output().count(rewind) == rewinds + story.tell("L", 1).scenes.size - 1
+  })
+}

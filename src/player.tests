@@ -1,0 +1,49 @@
+import system { FakeStdout }
+import unix { FakeTerminal }
+import ./story
+
+with Console = FakeStdout.new(), Terminal = FakeTerminal.new()
+
+const animated = Style { is_colored: false, frame_time: 50ms }
+const rewind = "\r\u{1b}[23A"
+
+// The start of a show, in which each frame's caption is its number, and every third is a panel.
+fn nine_frames() -> Film {
+  var film = story.tell("L", 1)
+  film.scenes.truncate(9)
+  for index, edit frame in film.scenes {
+    frame.caption = "frame {index}"
+    frame.is_panel = index % 3 == 0
+  }
+
+  film
+}
+
+// Plays in a window that has each size for one frame. Returns the frames that were printed, with
+// a ^ before each that was printed over the last.
+fn frames_shown(sizes: [(Int, Int)]) -> Text {
+  for (columns, rows) in sizes { Terminal.size.answer_next(:ok(columns, rows)) }
+  play(nine_frames(), animated)
+
+  var shown = List<Text>()
+  for line in Console.out.utf8_lossy().split('\n') {
+    if line.starts_with(rewind) { shown.push("^") }
+    if line.strip_prefix(" frame ") is some(number) { shown.push("{number.first_bytes(1)} ") }
+  }
+
+  shown.join("").trim_end()
+}
+
+test "a window that grows keeps its animation" {
+  expect frames_shown([(80, 24), (80, 24), (200, 60)]) == "0 ^1 ^2 ^3 ^4 ^5 ^6 ^7 ^8"
+}
+
+test "a panel that's printed while the window is too small is never printed over" {
+  small = each((79, 24), (80, 23))
+  expect frames_shown([(80, 24), (80, 24), small, small, small]) == "0 ^1 3 5 ^6 ^7 ^8"
+}
+
+test "a terminal that doesn't know its size gets the animation" {
+  Terminal.size.answer_next(:unknown)
+  expect fits_terminal()
+}
