@@ -5,6 +5,9 @@ import ./flood { Flood }
 
 pub type Course = held | tossed | afloat | bound_for(Spot)
 
+// How many columns the flood moves in one frame.
+pub type Current = Int where -2 <= it <= 2
+
 // A letter is made once, as it leaves its sign, and after that only its position changes.
 pub type Letter {
   pub readonly glyph: u8,
@@ -44,13 +47,13 @@ fn goal_of(letters: [Letter], rank: Int, water: Flood, land: Canyon, tick: Int) 
   }
 }
 
-spec fn are_apart(letters: [Letter]) -> Bool {
+pub spec fn are_apart(letters: [Letter]) -> Bool {
   every i in 0..letters.size {
     every j in 0..letters.size { i == j or letters[i].spot != letters[j].spot }
   }
 }
 
-spec fn is_same_letter(now: Letter, was: Letter) -> Bool {
+pub spec fn is_same_letter(now: Letter, was: Letter) -> Bool {
   now.glyph == was.glyph and now.paint == was.paint and now.place == was.place
 }
 
@@ -58,19 +61,27 @@ spec fn is_small_step(now: Spot, was: Spot, current: Int) -> Bool {
   -2 <= now.x - (was.x + current) <= 2 and -1 <= now.y - was.y <= 1
 }
 
+// Each letter has kept its shape and paint, and has moved with the water and a small step more.
+pub spec fn have_stepped(now: [Letter], was: [Letter], current: Int) -> Bool {
+  now.size == was.size and every i in 0..was.size {
+    is_same_letter(now[i], was[i]) and is_small_step(now[i].spot, was[i].spot, current)
+  }
+}
+
+// Carries all the letters along together.
+pub fn drift(edit letters: [Letter], current: Current) {
+  for edit letter in letters { letter.spot.x += current }
+}
+
 // Moves every letter for one frame, in which the nose has moved `current` columns. The newest
 // letter is the first in the list, and rides nearest the nose.
-pub fn tumble(edit letters: [Letter], water: Flood, current: Int, land: Canyon, tick: Int) {
-  // Each letter keeps its shape and paint, and moves with the water and a small step more.
-  claim every i in 0..letters.size { is_same_letter(letters[i], (old letters)[i]) }
-  claim every i in 0..letters.size {
-    is_small_step(letters[i].spot, (old letters)[i].spot, current)
-  }
+pub fn tumble(edit letters: [Letter], water: Flood, current: Current, land: Canyon, tick: Int) {
+  claim have_stepped(letters, old letters, current)
 
   // No letter moves on top of another.
   claim if are_apart(old letters) { are_apart(letters) }
 
-  for edit letter in letters { letter.spot.x += current }
+  drift(edit letters, current)
   for rank in 0..letters.size {
     next = step_toward(goal_of(letters, rank, water, land, tick), letters[rank].spot, letters)
     letters[rank].spot = next

@@ -9,11 +9,10 @@ const rewind = "\r\u{1b}[23A"
 
 // The start of a show, in which each frame's caption is its number, and every third is a panel.
 fn nine_frames() -> Film {
-  var film = story.tell("L", 1)
-  film.scenes.truncate(9)
-  for index, edit frame in film.scenes {
-    frame.caption = "frame {index}"
-    frame.is_panel = index % 3 == 0
+  whole = story.tell("L", 1)
+  var film = Film.new(whole.land)
+  for index, frame in whole.scenes[..9] {
+    film.add(scene.Scene { ..frame, caption: "frame {index}", is_panel: index % 3 == 0 })
   }
 
   film

@@ -18,7 +18,37 @@ pub data Scene {
   is_panel: Bool = false,  // whether the comic strip shows it
 }
 
-pub data Film { land: Canyon, scenes: List<Scene> }
+// No letter of the frame before has gone, changed or jumped on the screen. There may be one new
+// letter, at the front of the list.
+pub spec fn carries_on(now: Scene, was: Scene) -> Bool {
+  added = now.letters.size - was.letters.size
+  0 <= added <= 1 and every i in 0..was.letters.size {
+    letter = now.letters[i + added]
+    before = was.letters[i]
+    loot.is_same_letter(letter, before)
+      and -4 <= (letter.spot.x - now.left) - (before.spot.x - was.left) <= 4
+      and -1 <= letter.spot.y - before.spot.y <= 1
+  }
+}
+
+pub type Film { pub readonly land: Canyon, pub readonly scenes: List<Scene> = [] }
+  // No letter ever hides another.
+  claim every frame in @scenes { loot.are_apart(frame.letters) }
+
+  // Each letter can be followed from one frame to the next.
+  claim every i in 1..@scenes.size { carries_on(@scenes[i], @scenes[i - 1]) }
+
+pub fn Film.new(take land: Canyon) -> Film { Film { land } }
+
+pub fn Film.add(edit self, take frame: Scene) {
+  proved require loot.are_apart(frame.letters)
+  proved require if @scenes.last() is some(last) { carries_on(frame, last) }
+
+  @scenes.push(frame)
+}
+
+// Puts the last frame in the comic strip.
+pub fn Film.mark_panel(edit self) { @scenes[@scenes.size - 1].is_panel = true }
 
 pub fn Scene.draw(self, land: Canyon) -> Canvas {
   var picture = Canvas.new(@left)

@@ -2,7 +2,7 @@
 import ./canyon { Canyon, shop_width }
 import ./flats { Pool }
 import ./flood { Flood }
-import ./loot { Letter }
+import ./loot { Course, Current, Letter }
 import ./scene { Film, Scene }
 import ./shop { Shop }
 import ./canvas
@@ -15,39 +15,65 @@ pub type Stage {
   pub shops: List<Shop>,
   pub water: Flood,
   pub pool: Pool = Pool {},
-  pub letters: List<Letter> = [],  // the newest first
+  pub readonly letters: List<Letter> = [],  // the newest first
   pub caption: Text = "",
   pub tally: Text = "",
   focus: Int,                  // The camera follows the nose as far as this column.
   margin: Int = least_margin,  // how many columns it keeps in view behind the nose
   left: Int,
-  scenes: List<Scene> = [],
+  reel: Film,
+}
+  // The letters and the camera only move while they're being filmed.
+  claim match @reel.scenes.last() {
+    some(last) => last.left == @left and are_as_filmed(@letters, last.letters)
+    none => @letters.is_empty()
+  }
+
+// A letter's course doesn't show, so that's free to change between frames.
+spec fn are_as_filmed(letters: [Letter], filmed: [Letter]) -> Bool {
+  letters.size == filmed.size and every i in 0..letters.size {
+    loot.is_same_letter(letters[i], filmed[i]) and letters[i].spot == filmed[i].spot
+  }
 }
 
 // The flood starts just out of sight.
 pub fn Stage.new(take land: Canyon, take shops: List<Shop>) -> Stage {
   focus = canyon.shop_left(0)
   left = focus - least_margin
-  Stage { land, shops, water: Flood { nose: left - 6 }, focus, left }
+  Stage { land, shops, water: Flood { nose: left - 6 }, focus, left, reel: Film.new(land) }
 }
 
-pub fn Stage.film(take self) -> Film { Film { land: take @land, scenes: take @scenes } }
+pub fn Stage.film(take self) -> Film { take @reel }
 
 pub fn Stage.frame_flats(edit self) { @focus = @land.flats() + @margin }
 
 // Films one frame, in which the nose moves this many columns.
-fn Stage.shoot(edit self, current: Int) {
-  tick = @scenes.size
+fn Stage.shoot(edit self, current: Current) {
   @water.nose += current
-  loot.tumble(edit @letters, @water, current, @land, tick)
+  @record(@tumbled(current), current)
+}
 
-  // The camera can lag when the flood goes forward, but it never leaves the loot behind.
+fn Stage.tumbled(self, current: Current) -> List<Letter> {
+  var letters = @letters
+  loot.tumble(edit letters, @water, current, @land, @reel.scenes.size)
+  letters
+}
+
+// Films the letters in their new places. All but a new one have stepped there from `@letters`.
+fn Stage.record(edit self, take letters: List<Letter>, current: Current) {
+  proved require loot.are_apart(letters)
+  proved require 0 <= letters.size - @letters.size <= 1
+  proved require loot.have_stepped(letters[letters.size - @letters.size..], @letters, current)
+
+  // The camera can lag when the flood goes forward. It keeps within two columns of the water's
+  // pace, or the letters would seem to jump.
   goal = max(min(@water.nose, @focus), canyon.shop_left(0)) - @margin
-  @left = min(goal, @left + max(current, 0) + 1)
+  @left += min(goal - @left, max(current, 0) + 1).clamp(current - 2, current + 2)
+  @letters = letters
 
   left = @left
-  @scenes.push(Scene {
-    tick,
+  @reel.add(Scene {
+    tick: @reel.scenes.size,
     left,
     shops: @shops.filter(store => left - 2 * shop_width < store.left < left + canvas.width),
     water: @water,
@@ -65,11 +91,38 @@ pub fn Stage.hold(edit self, frames: Int) {
 // Holds a moment that the comic strip shows too.
 pub fn Stage.hold_panel(edit self, frames: Int) {
   @hold(frames)
-  @scenes[@scenes.size - 1].is_panel = true
+  @reel.mark_panel()
 }
 
+// Films a frame in which `sign[at]` comes loose from a shop's sign, to be the phrase's `place`.
+pub fn Stage.lift_letter(edit self, index: Int, at: Int, place: Size) {
+  spot = @shops[index].letter_spot(at)
+  var letters = @tumbled(0)
+
+  // If another letter is in the way, the water draws them all back until it isn't.
+  while letters.any(letter => letter.spot == spot) {
+    @record(letters, 0)
+    loot.drift(edit letters, -1)
+  }
+
+  // The letter is lifted from the sign itself, so it can only have that sign's shape and paint.
+  edit store = @shops[index]
+  letters.insert(0, Letter.new(store.sign[at], store.paint, place, spot))
+  store.sign = "{store.sign[..at]} {store.sign[at + 1..]}"
+  @record(letters, 0)
+}
+
+// Sets a course for the letter that's to be the phrase's `place`.
+pub fn Stage.steer(edit self, place: Size, course: Course) {
+  for edit letter in @letters {
+    if letter.place == place { letter.course = course }
+  }
+}
+
+pub type Speed = Int where 1 <= it <= 2
+
 // Flows along the bed to a column, facing the way that it goes.
-pub fn Stage.flow_to(edit self, column: Int, speed: Int) {
+pub fn Stage.flow_to(edit self, column: Int, speed: Speed) {
   @water.is_facing_back = column < @water.nose
   while @water.nose != column {
     @water.lift += (@water.resting_lift() - @water.lift).sign()

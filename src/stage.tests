@@ -34,3 +34,18 @@ test "the flood turns its head to double back" {
   expect lines.any(line => line.contains("<:~~~~)"))
   expect lines[21] == " Back again."
 }
+
+test "a letter that's in the way is drawn back before the next is lifted" {
+  var stage = two_shops()
+  spot = stage.shops[0].letter_spot(1)
+  stage.arrive(0)
+  stage.lift_letter(0, 0, 0)
+  stage.steer(0, :bound_for(spot))
+  stage.hold(1)
+  expect stage.letters[0].spot == spot
+
+  stage.lift_letter(0, 1, 1)
+  expect stage.letters.map(letter => (letter.glyph, letter.spot.x - spot.x))
+    == [('P', 0), ('O', -1)]
+  expect stage.shops[0].sign == "  EN"
+}

@@ -97,27 +97,21 @@ fn poke_nose_in(edit set: Stage) {
 
 fn pinch(edit set: Stage, index: Int, theft: Theft, wanted: Phrase) {
   at = theft.joke.at
-  spot = set.shops[index].letter_spot(at)
   set.hush(:sly)
-  set.flow_to(spot.x, 2)
+  set.flow_to(set.shops[index].letter_spot(at).x, 2)
   set.lift_to(flood.sign_lift)
-  set.hold(6)
-
-  // The letter is lifted from the sign itself, so it can only have that sign's shape and paint.
-  edit store = set.shops[index]
-  letter = Letter.new(store.sign[at], store.paint, theft.place, spot)
-  store.sign = "{store.sign[..at]} {store.sign[at + 1..]}"
-  set.letters.insert(0, letter)
+  set.hold(5)
+  set.lift_letter(index, at, theft.place)
 
   set.tally = shopping_list(wanted, set.letters)
-  set.caption = "It takes the {name(letter.glyph)}, and nothing else."
+  set.caption = "It takes the {name(set.letters[0].glyph)}, and nothing else."
   set.water.eyes = :glad
   set.lift_to(flood.sign_lift - 3)
   set.hold_panel(10)
   set.settle()
-  set.letters[0].course = :tossed
+  set.steer(theft.place, :tossed)
   set.hold(5)
-  set.letters[0].course = :afloat
+  set.steer(theft.place, :afloat)
   set.hold(3)
 }
 
@@ -194,10 +188,7 @@ fn spread_and_sink(edit set: Stage, wanted: Phrase) {
   set.hush(:shut)
   set.lift_to(0)
   for place, spot in flats.lay_out(wanted, set.land.flats()) {
-    for edit letter in set.letters {
-      if letter.place == place { letter.course = :bound_for(spot) }
-    }
-
+    set.steer(place, :bound_for(spot))
     set.hold(5)
     if place == wanted.size / 2 { set.hold_panel(1) }
   }

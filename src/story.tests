@@ -152,7 +152,7 @@ test "the keeper's face is drawn looking away, just before each letter goes and 
     if after.letters.size == before.letters.size { continue }
 
     thefts += 1
-    for scene in [before, after] {
+    for scene in film.scenes[index - 1..index + 2] {
       store = scene.shops.first_where(store => store.paint == after.letters[0].paint)
         else panic("the robbed shop is in view")
       expect eyesight.keeper_looks_away(scene.draw(film.land), store)
