@@ -31,6 +31,19 @@ pub spec fn carries_on(now: Scene, was: Scene) -> Bool {
   }
 }
 
+// The letter is where the shop's sign has that very letter, in that paint, and the keeper isn't
+// looking.
+pub spec fn is_lifted_from(letter: Letter, store: Shop) -> Bool {
+  not store.pose.is_looking and letter.paint == store.paint and any at in 0..store.sign.size {
+    letter.glyph == store.sign[at] and letter.spot == store.letter_spot(at)
+  }
+}
+
+pub spec fn has_nothing_from_nowhere(now: Scene, was: Scene) -> Bool {
+  now.letters.size <= was.letters.size
+    or any store in was.shops { is_lifted_from(now.letters[0], store) }
+}
+
 pub type Film { pub readonly land: Canyon, pub readonly scenes: List<Scene> = [] }
   // No letter ever hides another.
   claim every frame in @scenes { loot.are_apart(frame.letters) }
@@ -38,11 +51,18 @@ pub type Film { pub readonly land: Canyon, pub readonly scenes: List<Scene> = []
   // Each letter can be followed from one frame to the next.
   claim every i in 1..@scenes.size { carries_on(@scenes[i], @scenes[i - 1]) }
 
+  // Each letter starts out on a sign.
+  claim if @scenes.first() is some(first) { first.letters.is_empty() }
+  claim every i in 1..@scenes.size { has_nothing_from_nowhere(@scenes[i], @scenes[i - 1]) }
+
 pub fn Film.new(take land: Canyon) -> Film { Film { land } }
 
 pub fn Film.add(edit self, take frame: Scene) {
   proved require loot.are_apart(frame.letters)
-  proved require if @scenes.last() is some(last) { carries_on(frame, last) }
+  proved require match @scenes.last() {
+    some(last) => carries_on(frame, last) and has_nothing_from_nowhere(frame, last)
+    none => frame.letters.is_empty()
+  }
 
   @scenes.push(frame)
 }

@@ -64,6 +64,10 @@ fn Stage.record(edit self, take letters: List<Letter>, current: Current) {
   proved require loot.are_apart(letters)
   proved require 0 <= letters.size - @letters.size <= 1
   proved require loot.have_stepped(letters[letters.size - @letters.size..], @letters, current)
+  proved require if letters.size > @letters.size {
+    @reel.scenes.last() is some(last)
+      and any store in last.shops { scene.is_lifted_from(letters[0], store) }
+  }
 
   // The camera can lag when the flood goes forward. It keeps within two columns of the water's
   // pace, or the letters would seem to jump.
@@ -72,10 +76,13 @@ fn Stage.record(edit self, take letters: List<Letter>, current: Current) {
   @letters = letters
 
   left = @left
+  focus = @focus
   @reel.add(Scene {
     tick: @reel.scenes.size,
     left,
-    shops: @shops.filter(store => left - 2 * shop_width < store.left < left + canvas.width),
+    shops: @shops.filter(store => {
+      store.left == focus or left - 2 * shop_width < store.left < left + canvas.width
+    }),
     water: @water,
     pool: @pool,
     letters: @letters,
@@ -94,8 +101,12 @@ pub fn Stage.hold_panel(edit self, frames: Int) {
   @reel.mark_panel()
 }
 
-// Films a frame in which `sign[at]` comes loose from a shop's sign, to be the phrase's `place`.
+// Films a last look at a shop's sign, and then `sign[at]` coming loose to be the phrase's `place`.
 pub fn Stage.lift_letter(edit self, index: Int, at: Int, place: Size) {
+  proved require 0 <= index < @shops.size and not @shops[index].pose.is_looking
+
+  @focus = @shops[index].left
+  @shoot(0)
   spot = @shops[index].letter_spot(at)
   var letters = @tumbled(0)
 

@@ -39,6 +39,7 @@ test "a letter that's in the way is drawn back before the next is lifted" {
   var stage = two_shops()
   spot = stage.shops[0].letter_spot(1)
   stage.arrive(0)
+  stage.shops[0].pose = :asleep
   stage.lift_letter(0, 0, 0)
   stage.steer(0, :bound_for(spot))
   stage.hold(1)

@@ -96,11 +96,13 @@ fn poke_nose_in(edit set: Stage) {
 }
 
 fn pinch(edit set: Stage, index: Int, theft: Theft, wanted: Phrase) {
+  proved require 0 <= index < set.shops.size and not set.shops[index].pose.is_looking
+
   at = theft.joke.at
   set.hush(:sly)
   set.flow_to(set.shops[index].letter_spot(at).x, 2)
   set.lift_to(flood.sign_lift)
-  set.hold(5)
+  set.hold(4)
   set.lift_letter(index, at, theft.place)
 
   set.tally = shopping_list(wanted, set.letters)
