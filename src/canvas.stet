@@ -13,6 +13,7 @@ pub data Spot { x: Int, y: Int }
 
 // Drawing is in the world's columns, and whatever falls outside the window is cut off.
 pub type Canvas { pub readonly left: Int, cells: List<Cell> }
+  claim @cells.size == width * height
 
 pub fn Canvas.new(left: Int) -> Canvas {
   blank = Cell { glyph: ' ', paint: Paint { ink: 231, ground: 16 } }
@@ -28,12 +29,23 @@ fn Canvas.index(self, x: Int, y: Int) -> Int? {
 
 pub fn Canvas.get(self, x: Int, y: Int) -> Cell? { @cells[try @index(x, y)] }
 
+pub spec fn Canvas.shows(self, spot: Spot, cell: Cell) -> Bool {
+  @left <= spot.x < @left + width
+    and 0 <= spot.y < height
+    and @cells[spot.y * width + spot.x - @left] == cell
+}
+
 pub fn Canvas.put(edit self, x: Int, y: Int, glyph: Char, paint: Paint) {
   if @index(x, y) is some(at) { @cells[at] = Cell { glyph, paint } }
 }
 
 // Covers what was there, even with the text's spaces.
 pub fn Canvas.write(edit self, x: Int, y: Int, text: Str, paint: Paint) {
+  // The other rows are left alone.
+  claim every at in 0..width * height {
+    if at / width != y { @cells[at] == (old @cells)[at] }
+  }
+
   for offset, glyph in text.char_list() { @put(x + offset, y, glyph, paint) }
 }
 

@@ -1,5 +1,5 @@
 // The stolen letters, and how they move.
-import ./canvas { Canvas, Paint, Spot }
+import ./canvas { Canvas, Cell, Paint, Spot }
 import ./canyon { Canyon }
 import ./flood { Flood }
 
@@ -113,8 +113,23 @@ fn distance(a: Spot, b: Spot) -> Int {
   across * across + down * down
 }
 
+// Whether a spot is above the captions, in a picture whose first column is `left`.
+pub spec fn is_in_view(spot: Spot, left: Int) -> Bool {
+  left <= spot.x < left + canvas.width and 0 <= spot.y <= canyon.last_row
+}
+
+pub spec fn is_shown(letter: Letter, picture: Canvas) -> Bool {
+  picture.shows(letter.spot, Cell { glyph: Char(letter.glyph), paint: letter.paint })
+}
+
 // Call this last, so that nothing is drawn over a letter.
 pub fn draw(edit picture: Canvas, letters: [Letter]) {
+  claim if are_apart(letters) {
+    every letter in letters {
+      if is_in_view(letter.spot, picture.left) { is_shown(letter, picture) }
+    }
+  }
+
   for letter in letters {
     picture.put(letter.spot.x, letter.spot.y, Char(letter.glyph), letter.paint)
   }

@@ -71,6 +71,13 @@ pub fn Film.add(edit self, take frame: Scene) {
 pub fn Film.mark_panel(edit self) { @scenes[@scenes.size - 1].is_panel = true }
 
 pub fn Scene.draw(self, land: Canyon) -> Canvas {
+  // Each letter that's in view is drawn in its own shape and paint, with nothing over it.
+  claim if loot.are_apart(@letters) {
+    every letter in @letters {
+      if loot.is_in_view(letter.spot, @left) { loot.is_shown(letter, result) }
+    }
+  }
+
   var picture = Canvas.new(@left)
   land.draw(edit picture)
   for store in @shops { store.draw(edit picture) }
