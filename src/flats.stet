@@ -9,8 +9,29 @@ const middle_row = 13
 const note_width = 68
 const line_height = 3
 
+// The later scrap is on a lower line, or further along the same one, and they don't overlap.
+pub spec fn reads_after(later: Spot, earlier: Spot) -> Bool {
+  later.y >= earlier.y + 3 or (later.y == earlier.y and later.x >= earlier.x + 3)
+}
+
+pub spec fn is_in_reading_order(spots: [Spot]) -> Bool {
+  every j in 0..spots.size {
+    every i in 0..j { reads_after(spots[j], spots[i]) }
+  }
+}
+
+// Neighbors on a line are at most four columns apart, so only a space leaves a wider gap.
+spec fn has_no_gaps(spots: [Spot]) -> Bool {
+  every i in 1..spots.size {
+    spots[i].y > spots[i - 1].y or spots[i].x <= spots[i - 1].x + 4
+  }
+}
+
 // Returns where each character of the phrase lies, when the flats begin at column `left`.
 pub fn lay_out(text: Phrase, left: Int) -> List<Spot> {
+  claim result.size == text.size and is_in_reading_order(result) and has_no_gaps(result)
+  claim every spot in result { loot.is_in_view(spot, left) }
+
   // A scrap is three columns wide. A short phrase has room for mud between its scraps.
   is_short = text.size <= 34 and text.words().all(word => word.size <= note_width / 4)
   pitch = if is_short { 4 } else { 3 }
@@ -19,9 +40,28 @@ pub fn lay_out(text: Phrase, left: Int) -> List<Spot> {
   var spots = List<Spot>()
   top = middle_row - (lines.size - 1) * line_height / 2
   for row, line in lines {
-    first = left + canvas.width / 2 - (line.trim_end().size - 1) * pitch / 2
+    invariant spots.size == lines[..row].sum(done => done.size)
+    invariant is_in_reading_order(spots) and has_no_gaps(spots)
+    invariant every spot in spots { spot.y + 3 <= top + row * line_height }
+    invariant every spot in spots { loot.is_in_view(spot, left) }
+
+    first = left + canvas.width / 2 - (line.trim_suffix(" ").size - 1) * pitch / 2
+    y = top + row * line_height
+    spec start = spots.size
     for column in 0..line.size {
-      spots.push(Spot { x: first + column * pitch, y: top + row * line_height })
+      invariant spots.size == start + column
+      invariant is_in_reading_order(spots) and has_no_gaps(spots)
+      invariant if spots.last() is some(last) {
+        if column == 0 { last.y < y } else { last.x == first + (column - 1) * pitch }
+      }
+
+      invariant every spot in spots {
+        spot.y + 3 <= y or (spot.y == y and spot.x + 3 <= first + column * pitch)
+      }
+
+      invariant every spot in spots { loot.is_in_view(spot, left) }
+
+      spots.push(Spot { x: first + column * pitch, y })
     }
   }
 
@@ -30,8 +70,26 @@ pub fn lay_out(text: Phrase, left: Int) -> List<Spot> {
 
 // Breaks after a space, or inside a word that's longer than a line. No character is dropped.
 fn wrap(text: Str, limit: Int) -> List<Str> {
+  proved require limit > 0
+  claim result.sum(line => line.size) == text.size
+  claim every line in result { line.size <= limit + 1 }
+
+  // Any two lines in a row hold more than one line could, so there can't be many.
+  claim result.size <= 1 or (result.size / 2) * (limit + 1) <= text.size
+
   var lines = List<Str>(), rest = text
   while rest.size > limit {
+    invariant lines.sum(line => line.size) + rest.size == text.size
+    invariant every line in lines { line.size <= limit + 1 }
+    invariant if lines.size % 2 == 0 {
+      lines.size / 2 * (limit + 1) <= text.size - rest.size
+    } else {
+      last = lines[lines.size - 1].size
+      lines.size / 2 * (limit + 1) + last <= text.size - rest.size
+        and limit + 1 - last <= rest.size
+        and (last == limit or every at in 0..limit + 1 - last { rest[at] != ' ' })
+    }
+
     end = if rest[..limit + 1].find_last(' ') is some(space) { space + 1 } else { limit }
     lines.push(rest[..end])
     rest = rest[end..]
