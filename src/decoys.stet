@@ -25,6 +25,8 @@ pub fn scatter(theft_count: Size, edit rng: random.Rng) -> List<Decoy?> {
 }
 
 pub fn Decoy.pass_by(self, edit set: Stage, index: Int) {
+  claim set.has_signs_of(old set.shops, 0)
+
   set.arrive(index)
   set.caption = "Anything here?"
   set.lift_to(6)

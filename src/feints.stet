@@ -23,6 +23,7 @@ pub fn deal(count: Int, edit rng: random.Rng) -> List<Feint> {
 // Each feint leaves the keeper looking away, with `sign[at]` there for the taking.
 pub fn Feint.play(self, edit set: Stage, index: Int, at: Int, distraction: Distraction) {
   claim 0 <= index < set.shops.size and not set.shops[index].pose.is_looking
+  claim set.has_signs_of(old set.shops, 0)
 
   if self is :double_back | :snatch { set.shops[index].pose = :asleep }
   if self is :browse { set.shops[index].pose = :hidden }

@@ -53,6 +53,12 @@ pub spec fn are_apart(letters: [Letter]) -> Bool {
   }
 }
 
+pub spec fn have_own_places(letters: [Letter]) -> Bool {
+  every i in 0..letters.size {
+    every j in 0..letters.size { i == j or letters[i].place != letters[j].place }
+  }
+}
+
 pub spec fn is_same_letter(now: Letter, was: Letter) -> Bool {
   now.glyph == was.glyph and now.paint == was.paint and now.place == was.place
 }
@@ -70,6 +76,14 @@ pub spec fn have_stepped(now: [Letter], was: [Letter], current: Int) -> Bool {
 
 // Carries all the letters along together.
 pub fn drift(edit letters: [Letter], current: Current) {
+  claim every i in 0..letters.size {
+    was = (old letters)[i]
+    is_same_letter(letters[i], was)
+      and letters[i].course == was.course
+      and letters[i].spot.x == was.spot.x + current
+      and letters[i].spot.y == was.spot.y
+  }
+
   for edit letter in letters { letter.spot.x += current }
 }
 

@@ -22,7 +22,13 @@ pub type Stage {
   margin: Int = least_margin,  // how many columns it keeps in view behind the nose
   left: Int,
   reel: Film,
+
+  // The letter that has been stolen for each place in the phrase. Only a theft touches this, so no
+  // other move needs a claim to say that it leaves the loot alone.
+  pub readonly haul: ProofOnly<SpecMap<Size, u8>> = proof_only(SpecMap<Size, u8>()),
 }
+  claim is_one_for_each(@letters, @haul)
+
   // The letters and the camera only move while they're being filmed.
   claim match @reel.scenes.last() {
     some(last) => last.left == @left and are_as_filmed(@letters, last.letters)
@@ -36,6 +42,28 @@ spec fn are_as_filmed(letters: [Letter], filmed: [Letter]) -> Bool {
   }
 }
 
+pub spec fn is_one_for_each(letters: [Letter], haul: SpecMap<Size, u8>) -> Bool {
+  loot.have_own_places(letters)
+    and every letter in letters { haul.get(letter.place) == letter.glyph }
+    and every place: Size {
+      not haul.has(place) or any letter in letters { letter.place == place }
+    }
+}
+
+proof fn one_more_for_each(new: Letter, now: [Letter], was: [Letter], haul: SpecMap<Size, u8>) {
+  require is_one_for_each(was, haul) and loot.have_stepped(now, was, 0) and not haul.has(new.place)
+  claim is_one_for_each([new] + now, haul.with_entry(new.place, new.glyph))
+
+  prove every i in 0..was.size { ([new] + now)[i + 1].place == was[i].place }
+  prove ([new] + now)[0].place == new.place
+}
+
+// From the shop at `first` on, the signs say what these shops' do.
+pub spec fn Stage.has_signs_of(self, shops: [Shop], first: Int) -> Bool {
+  @shops.size == shops.size
+    and every i in 0..shops.size { i < first or @shops[i].sign == shops[i].sign }
+}
+
 // The flood starts just out of sight.
 pub fn Stage.new(take land: Canyon, take shops: List<Shop>) -> Stage {
   focus = canyon.shop_left(0)
@@ -43,7 +71,14 @@ pub fn Stage.new(take land: Canyon, take shops: List<Shop>) -> Stage {
   Stage { land, shops, water: Flood { nose: left - 6 }, focus, left, reel: Film.new(land) }
 }
 
-pub fn Stage.film(take self) -> Film { take @reel }
+pub fn Stage.film(take self) -> Film {
+  claim @letters.is_empty()
+    or (result.scenes.last() is some(last)
+      and last.left == @left
+      and are_as_filmed(@letters, last.letters))
+
+  take @reel
+}
 
 pub fn Stage.frame_flats(edit self) { @focus = @land.flats() + @margin }
 
@@ -59,36 +94,33 @@ fn Stage.tumbled(self, current: Current) -> List<Letter> {
   letters
 }
 
-// Films the letters in their new places. All but a new one have stepped there from `@letters`.
+// Films the letters in the places that they've stepped to.
 fn Stage.record(edit self, take letters: List<Letter>, current: Current) {
-  proved require loot.are_apart(letters)
-  proved require 0 <= letters.size - @letters.size <= 1
-  proved require loot.have_stepped(letters[letters.size - @letters.size..], @letters, current)
-  proved require if letters.size > @letters.size {
-    @reel.scenes.last() is some(last)
-      and any store in last.shops { scene.is_lifted_from(letters[0], store) }
-  }
+  proved require loot.are_apart(letters) and loot.have_stepped(letters, @letters, current)
 
+  frame = @next_frame(letters, current)
+  @left = frame.left
+  @letters = letters
+  @reel.add(frame)
+}
+
+fn Stage.next_frame(self, take letters: List<Letter>, current: Current) -> Scene {
   // The camera can lag when the flood goes forward. It keeps within two columns of the water's
   // pace, or the letters would seem to jump.
   goal = max(min(@water.nose, @focus), canyon.shop_left(0)) - @margin
-  @left += min(goal - @left, max(current, 0) + 1).clamp(current - 2, current + 2)
-  @letters = letters
-
-  left = @left
-  focus = @focus
-  @reel.add(Scene {
+  left = @left + min(goal - @left, max(current, 0) + 1).clamp(current - 2, current + 2)
+  Scene {
     tick: @reel.scenes.size,
     left,
     shops: @shops.filter(store => {
-      store.left == focus or left - 2 * shop_width < store.left < left + canvas.width
+      store.left == @focus or left - 2 * shop_width < store.left < left + canvas.width
     }),
     water: @water,
     pool: @pool,
-    letters: @letters,
+    letters,
     caption: @caption,
     tally: @tally,
-  })
+  }
 }
 
 pub fn Stage.hold(edit self, frames: Int) {
@@ -104,6 +136,9 @@ pub fn Stage.hold_panel(edit self, frames: Int) {
 // Films a last look at a shop's sign, and then `sign[at]` coming loose to be the phrase's `place`.
 pub fn Stage.lift_letter(edit self, index: Int, at: Int, place: Size) {
   proved require 0 <= index < @shops.size and not @shops[index].pose.is_looking
+  proved require not @haul.has(place) and 0 <= at < @shops[index].sign.size
+  claim @haul == (old @haul).with_entry(place, (old @shops)[index].sign[at])
+  claim @has_signs_of(old @shops, index + 1)
 
   @focus = @shops[index].left
   @shoot(0)
@@ -111,16 +146,25 @@ pub fn Stage.lift_letter(edit self, index: Int, at: Int, place: Size) {
   var letters = @tumbled(0)
 
   // If another letter is in the way, the water draws them all back until it isn't.
-  while letters.any(letter => letter.spot == spot) {
+  while letters.any(other => other.spot == spot) {
+    invariant loot.are_apart(letters) and loot.have_stepped(letters, @letters, 0)
+
     @record(letters, 0)
     loot.drift(edit letters, -1)
   }
 
   // The letter is lifted from the sign itself, so it can only have that sign's shape and paint.
   edit store = @shops[index]
-  letters.insert(0, Letter.new(store.sign[at], store.paint, place, spot))
+  letter = Letter.new(store.sign[at], store.paint, place, spot)
   store.sign = "{store.sign[..at]} {store.sign[at + 1..]}"
-  @record(letters, 0)
+  proof one_more_for_each(letter, letters, @letters, @haul)
+  letters.insert(0, letter)
+
+  frame = @next_frame(letters, 0)
+  @left = frame.left
+  @letters = letters
+  @haul = proof_only(@haul.with_entry(place, letter.glyph))
+  @reel.add(frame)
 }
 
 // Sets a course for the letter that's to be the phrase's `place`.

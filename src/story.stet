@@ -18,8 +18,23 @@ pub const frame_time = 50ms
 
 type Stop = rob(Theft, Paint, Feint) | pass(Decoy)
 
+// There's one letter for each of the phrase's, and no others.
+spec fn spells(letters: [Letter], wanted: Phrase) -> Bool {
+  loot.have_own_places(letters)
+    and every letter in letters {
+      letter.place < wanted.size and letter.glyph == wanted[letter.place] and letter.glyph != ' '
+    }
+    and every place in 0..wanted.size {
+      wanted[place] == ' ' or any letter in letters { letter.place == place }
+    }
+}
+
+spec fn Stop.is_for(self, place: Int) -> Bool { self is :rob(theft, _, _) and theft.place == place }
+
 // The same phrase and seed always give the same film.
 pub fn tell(wanted: Phrase, seed: Int) -> Film {
+  claim result.scenes.last() is some(last) and spells(last.letters, wanted)
+
   var rng = random.new(seed)
   thefts = heist.plan(wanted, edit rng)
   stops = route(thefts, edit rng)
@@ -27,10 +42,20 @@ pub fn tell(wanted: Phrase, seed: Int) -> Film {
   shops = List.filled_by(stops.size, index => build_shop(stops[index], index, land))
   first_distraction = rng.below(Distraction.all.size)
 
+  spec unrobbed = shops
   var set = Stage.new(land, shops)
   set.tally = shopping_list(wanted, [])
   poke_nose_in(edit set)
   for index, stop in stops {
+    invariant set.has_signs_of(unrobbed, index)
+    invariant every place: Size {
+      if stops[..index].count(done => done.is_for(place)) > 0 {
+        place < wanted.size and set.haul.get(place) == wanted[place]
+      } else {
+        not set.haul.has(place)
+      }
+    }
+
     match stop {
       :pass(decoy) => decoy.pass_by(edit set, index)
       :rob(theft, _, feint) => {
@@ -48,6 +73,14 @@ pub fn tell(wanted: Phrase, seed: Int) -> Film {
 }
 
 fn route(thefts: [Theft], edit rng: random.Rng) -> List<Stop> {
+  claim every place: Size {
+    result.count(stop => stop.is_for(place)) == thefts.count(theft => theft.place == place)
+  }
+
+  claim every stop in result {
+    if stop is :rob(theft, _, _) { thefts.has(theft) }
+  }
+
   paints = heist.paints(edit rng)
   routines = feints.deal(thefts.size, edit rng)
   var stops = List<Stop>()
@@ -97,6 +130,10 @@ fn poke_nose_in(edit set: Stage) {
 
 fn pinch(edit set: Stage, index: Int, theft: Theft, wanted: Phrase) {
   proved require 0 <= index < set.shops.size and not set.shops[index].pose.is_looking
+  proved require not set.haul.has(theft.place) and theft.joke.at < set.shops[index].sign.size
+  claim set.haul
+    == (old set.haul).with_entry(theft.place, (old set.shops)[index].sign[theft.joke.at])
+  claim set.has_signs_of(old set.shops, index + 1)
 
   at = theft.joke.at
   set.hush(:sly)
@@ -150,6 +187,8 @@ table pose_for(mood: Mood) -> Pose {
 }
 
 fn react(edit set: Stage, index: Int, joke: Joke) {
+  claim set.has_signs_of(old set.shops, index + 1)
+
   set.shops[index].sign = joke.robbed()
   set.shops[index].speech = ""
   set.shops[index].pose = :reading
