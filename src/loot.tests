@@ -41,3 +41,36 @@ test "letters fall into the water, and keep tumbling inside it" {
 
   expect rows_visited.size == water.depth
 }
+
+// The letters fill an oval, and each is bound for a place far across on the other side of it.
+fn head_on_crowd() -> List<Letter> {
+  var letters = List<Letter>()
+  for y in -2..=2 {
+    reach = [5, 4, 2][y.abs()]
+    for x in -reach..=reach {
+      var letter = Letter.new('A', gilt, letters.size, Spot { x, y })
+      letter.course = :bound_for(Spot { x: -3 * x, y: -3 * y })
+      letters.push(letter)
+    }
+  }
+
+  letters
+}
+
+test "a crowd that jams when it only tumbles gets home by giving way" {
+  var rng = random.new(1)
+  land = Canyon.new(1, edit rng)
+  water = Flood { nose: 0 }
+  var letters = head_on_crowd()
+  tumble(edit letters, water, 0, land, 0)
+  expect letters == head_on_crowd()
+
+  var frames = 0
+  while letters.find_where(letter => not letter.is_home()) is some(rank) {
+    bring_in(edit letters, rank, water, land, frames)
+    frames += 1
+    expect Set.of(letters.map(letter => letter.spot)).size == letters.size
+  }
+
+  expect frames < 100
+}

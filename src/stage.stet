@@ -124,6 +124,8 @@ fn Stage.next_frame(self, take letters: List<Letter>, current: Current) -> Scene
 }
 
 pub fn Stage.hold(edit self, frames: Int) {
+  claim loot.have_same_courses(@letters, old @letters) and @water == old @water
+
   for _ in 0..frames { @shoot(0) }
 }
 
@@ -148,6 +150,7 @@ pub fn Stage.lift_letter(edit self, index: Int, at: Int, place: Size) {
   // If another letter is in the way, the water draws them all back until it isn't.
   while letters.any(other => other.spot == spot) {
     invariant loot.are_apart(letters) and loot.have_stepped(letters, @letters, 0)
+    decreases letters.count(other => other.spot.x >= spot.x)
 
     @record(letters, 0)
     loot.drift(edit letters, -1)
@@ -167,6 +170,29 @@ pub fn Stage.lift_letter(edit self, index: Int, at: Int, place: Size) {
   @reel.add(frame)
 }
 
+// Waits until every letter is in its place in the note.
+pub fn Stage.wait_for_stragglers(edit self) {
+  proved require loot.have_roomy_homes(@letters)
+  claim terminates
+  claim loot.have_same_courses(@letters, old @letters)
+  claim every letter in @letters { letter.is_home() }
+
+  for rank in 0..@letters.size {
+    invariant loot.have_same_courses(@letters, old @letters)
+    invariant every i in 0..rank { @letters[i].is_home() }
+
+    while not @letters[rank].is_home() {
+      invariant loot.have_same_courses(@letters, old @letters)
+      invariant every i in 0..rank { @letters[i].is_home() }
+      decreases loot.way_to_go(@letters[rank])
+
+      var letters = @letters
+      loot.bring_in(edit letters, rank, @water, @land, @reel.scenes.size)
+      @record(letters, 0)
+    }
+  }
+}
+
 // Sets a course for the letter that's to be the phrase's `place`.
 pub fn Stage.steer(edit self, place: Size, course: Course) {
   for edit letter in @letters {
@@ -180,6 +206,8 @@ pub type Speed = Int where 1 <= it <= 2
 pub fn Stage.flow_to(edit self, column: Int, speed: Speed) {
   @water.is_facing_back = column < @water.nose
   while @water.nose != column {
+    decreases max(column - @water.nose, @water.nose - column)
+
     @water.lift += (@water.resting_lift() - @water.lift).sign()
     @shoot((column - @water.nose).clamp(-speed, speed))
   }
@@ -199,6 +227,8 @@ pub fn Stage.arrive(edit self, index: Int) {
 // Moves to a column without lowering its head or turning it.
 pub fn Stage.sidle_to(edit self, column: Int) {
   while @water.nose != column {
+    decreases max(column - @water.nose, @water.nose - column)
+
     @shoot((column - @water.nose).sign())
     @hold(1)
   }
@@ -206,6 +236,8 @@ pub fn Stage.sidle_to(edit self, column: Int) {
 
 pub fn Stage.lift_to(edit self, lift: Int) {
   while @water.lift != lift {
+    decreases max(lift - @water.lift, @water.lift - lift)
+
     @water.lift += (lift - @water.lift).sign()
     @hold(1)
   }

@@ -33,6 +33,7 @@ spec fn Stop.is_for(self, place: Int) -> Bool { self is :rob(theft, _, _) and th
 
 // The same phrase and seed always give the same film.
 pub fn tell(wanted: Phrase, seed: Int) -> Film {
+  claim terminates
   claim result.scenes.last() is some(last) and spells(last.letters, wanted)
 
   var rng = random.new(seed)
@@ -211,6 +212,10 @@ fn react(edit set: Stage, index: Int, joke: Joke) {
 }
 
 fn spread_and_sink(edit set: Stage, wanted: Phrase) {
+  proved require every place: Size {
+    if set.haul.has(place) { place < wanted.size }
+  }
+
   set.frame_flats()
   set.flow_to(set.land.flats() - 12, 2)
   set.caption = "That's everything on the list. It makes a run for the flats."
@@ -228,25 +233,20 @@ fn spread_and_sink(edit set: Stage, wanted: Phrase) {
   // The letters set off one at a time, so that the eye can follow each to its place.
   set.hush(:shut)
   set.lift_to(0)
-  for place, spot in flats.lay_out(wanted, set.land.flats()) {
+  spots = flats.lay_out(wanted, set.land.flats())
+  for place, spot in spots {
+    invariant every letter in set.letters {
+      if letter.place < place { letter.course == :bound_for(spots[letter.place]) }
+    }
+
     set.steer(place, :bound_for(spot))
     set.hold(5)
     if place == wanted.size / 2 { set.hold_panel(1) }
   }
 
-  wait_for_stragglers(edit set)
+  set.wait_for_stragglers()
   set.hold(10)
   sink(edit set)
-}
-
-fn wait_for_stragglers(edit set: Stage) {
-  while set.letters.any(letter => letter.course != :bound_for(letter.spot)) {
-    before = set.letters.map(letter => letter.spot)
-    set.hold(1)
-    if set.letters.map(letter => letter.spot) == before {
-      panic("the note's places are far enough apart for its letters to get past each other")
-    }
-  }
 }
 
 fn sink(edit set: Stage) {
