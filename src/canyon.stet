@@ -18,7 +18,7 @@ const shaded_strata: [Color] = [131, 95, 131, 95, 95]
 
 // The canyon bends toward the viewer and away again, which moves it down and up the picture.
 // There's a drop, in rows, for each shop and then one for the flats.
-pub type Canyon { drops: List<Int> }
+pub type Canyon { drops: List<Int> } where drops.size > 0
 
 pub fn Canyon.new(shops: Size, edit rng: random.Rng) -> Canyon {
   var drops: List<Int> = [1]

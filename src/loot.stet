@@ -27,9 +27,12 @@ pub fn Letter.is_home(self) -> Bool { @course == :bound_for(@spot) }
 const first_berth = 8  // columns behind the nose
 const max_spread = 31
 const wobble = 1.5
+const jostle = 6
+
+pub const longest_trail = first_berth + max_spread + jostle
 
 // How far behind the nose this many letters can trail, with room for them to be jostled.
-pub fn trail(count: Int) -> Int { first_berth + min(count * 3, max_spread) + 6 }
+pub fn trail(count: Int) -> Int { first_berth + min(count * 3, max_spread) + jostle }
 
 // Each letter rolls in a small loop of its own, out of step with its neighbors.
 fn berth(rank: Int, count: Int, water: Flood, land: Canyon, tick: Int) -> Spot {

@@ -10,6 +10,8 @@ import ./canvas
 // This puts a shop in the middle of the picture.
 const least_margin = (canvas.width - shop_width) / 2
 
+type Margin = Int where least_margin <= it <= loot.longest_trail
+
 pub type Stage {
   pub readonly land: Canyon,
   pub shops: List<Shop>,
@@ -18,9 +20,9 @@ pub type Stage {
   pub readonly letters: List<Letter> = [],  // the newest first
   pub caption: Text = "",
   pub tally: Text = "",
-  focus: Int,                  // The camera follows the nose as far as this column.
-  margin: Int = least_margin,  // how many columns it keeps in view behind the nose
-  left: Int,
+  focus: Int,                     // The camera follows the nose as far as this column.
+  margin: Margin = least_margin,  // how many columns it keeps in view behind the nose
+  pub readonly left: Int,
   reel: Film,
 
   // The letter that has been stolen for each place in the phrase. Only a theft touches this, so no
@@ -72,18 +74,35 @@ pub fn Stage.new(take land: Canyon, take shops: List<Shop>) -> Stage {
 }
 
 pub fn Stage.film(take self) -> Film {
-  claim @letters.is_empty()
-    or (result.scenes.last() is some(last)
-      and last.left == @left
-      and are_as_filmed(@letters, last.letters))
+  claim match result.scenes.last() {
+    some(last) => last.left == @left and are_as_filmed(@letters, last.letters)
+    none => @letters.is_empty()
+  }
 
   take @reel
 }
 
 pub fn Stage.frame_flats(edit self) { @focus = @land.flats() + @margin }
 
+// The camera has arrived at the flats and the letters are home, so waiting moves none of them.
+pub spec fn Stage.is_at_rest(self) -> Bool {
+  @left == @land.flats() and @is_bound_for_flats() and every letter in @letters { letter.is_home() }
+}
+
+pub spec fn Stage.is_bound_for_flats(self) -> Bool {
+  @focus == @land.flats() + @margin and canyon.shop_left(0) <= @focus <= @water.nose
+}
+
 // Films one frame, in which the nose moves this many columns.
 fn Stage.shoot(edit self, current: Current) {
+  claim @water == Flood { ..old @water, nose: old @water.nose + current }
+  claim loot.have_same_courses(@letters, old @letters)
+  claim if current == 0 {
+    @left == old @left + (@camera_goal() - old @left).clamp(-2, 1)
+  }
+
+  claim if current == 0 and (old self).is_at_rest() { @is_at_rest() }
+
   @water.nose += current
   @record(@tumbled(current), current)
 }
@@ -97,6 +116,12 @@ fn Stage.tumbled(self, current: Current) -> List<Letter> {
 // Films the letters in the places that they've stepped to.
 fn Stage.record(edit self, take letters: List<Letter>, current: Current) {
   proved require loot.are_apart(letters) and loot.have_stepped(letters, @letters, current)
+  claim @letters == letters
+
+  // In still water, the camera only moves toward its goal.
+  claim if current == 0 {
+    @left == old @left + (@camera_goal() - old @left).clamp(-2, 1)
+  }
 
   frame = @next_frame(letters, current)
   @left = frame.left
@@ -104,11 +129,12 @@ fn Stage.record(edit self, take letters: List<Letter>, current: Current) {
   @reel.add(frame)
 }
 
+fn Stage.camera_goal(self) -> Int { max(min(@water.nose, @focus), canyon.shop_left(0)) - @margin }
+
 fn Stage.next_frame(self, take letters: List<Letter>, current: Current) -> Scene {
   // The camera can lag when the flood goes forward. It keeps within two columns of the water's
   // pace, or the letters would seem to jump.
-  goal = max(min(@water.nose, @focus), canyon.shop_left(0)) - @margin
-  left = @left + min(goal - @left, max(current, 0) + 1).clamp(current - 2, current + 2)
+  left = @left + min(@camera_goal() - @left, max(current, 0) + 1).clamp(current - 2, current + 2)
   Scene {
     tick: @reel.scenes.size,
     left,
@@ -125,6 +151,7 @@ fn Stage.next_frame(self, take letters: List<Letter>, current: Current) -> Scene
 
 pub fn Stage.hold(edit self, frames: Int) {
   claim loot.have_same_courses(@letters, old @letters) and @water == old @water
+  claim if (old self).is_at_rest() { @is_at_rest() }
 
   for _ in 0..frames { @shoot(0) }
 }
@@ -170,19 +197,20 @@ pub fn Stage.lift_letter(edit self, index: Int, at: Int, place: Size) {
   @reel.add(frame)
 }
 
-// Waits until every letter is in its place in the note.
+// Waits until every letter is in its place in the note, and the camera is on it.
 pub fn Stage.wait_for_stragglers(edit self) {
-  proved require loot.have_roomy_homes(@letters)
+  proved require loot.have_roomy_homes(@letters) and @is_bound_for_flats()
   claim terminates
   claim loot.have_same_courses(@letters, old @letters)
-  claim every letter in @letters { letter.is_home() }
+  claim @is_at_rest()
 
+  @wait_for_camera()
   for rank in 0..@letters.size {
-    invariant loot.have_same_courses(@letters, old @letters)
+    invariant loot.have_same_courses(@letters, old @letters) and @left == @land.flats()
     invariant every i in 0..rank { @letters[i].is_home() }
 
     while not @letters[rank].is_home() {
-      invariant loot.have_same_courses(@letters, old @letters)
+      invariant loot.have_same_courses(@letters, old @letters) and @left == @land.flats()
       invariant every i in 0..rank { @letters[i].is_home() }
       decreases loot.way_to_go(@letters[rank])
 
@@ -193,8 +221,28 @@ pub fn Stage.wait_for_stragglers(edit self) {
   }
 }
 
+fn Stage.wait_for_camera(edit self) {
+  proved require @is_bound_for_flats()
+  claim terminates
+  claim @left == @land.flats() and @water == old @water
+  claim loot.have_same_courses(@letters, old @letters)
+
+  while @left != @camera_goal() {
+    invariant loot.have_same_courses(@letters, old @letters) and @water == old @water
+    decreases max(@land.flats() - @left, @left - @land.flats())
+
+    @shoot(0)
+  }
+}
+
 // Sets a course for the letter that's to be the phrase's `place`.
 pub fn Stage.steer(edit self, place: Size, course: Course) {
+  claim @letters.size == old @letters.size and every i in 0..@letters.size {
+    was = (old @letters)[i]
+    @letters[i].place == was.place
+      and @letters[i].course == if was.place == place { course } else { was.course }
+  }
+
   for edit letter in @letters {
     if letter.place == place { letter.course = course }
   }
@@ -204,6 +252,8 @@ pub type Speed = Int where 1 <= it <= 2
 
 // Flows along the bed to a column, facing the way that it goes.
 pub fn Stage.flow_to(edit self, column: Int, speed: Speed) {
+  claim @water.nose == column
+
   @water.is_facing_back = column < @water.nose
   while @water.nose != column {
     decreases max(column - @water.nose, @water.nose - column)
@@ -235,6 +285,8 @@ pub fn Stage.sidle_to(edit self, column: Int) {
 }
 
 pub fn Stage.lift_to(edit self, lift: Int) {
+  claim @water.nose == old @water.nose
+
   while @water.lift != lift {
     decreases max(lift - @water.lift, @water.lift - lift)
 

@@ -29,12 +29,23 @@ spec fn spells(letters: [Letter], wanted: Phrase) -> Bool {
     }
 }
 
+spec fn lie_in_note(letters: [Letter], wanted: Phrase, left: Int) -> Bool {
+  every letter in letters {
+    flats.lay_out(wanted, left).get(letter.place) == letter.spot
+      and loot.is_in_view(letter.spot, left)
+  }
+}
+
 spec fn Stop.is_for(self, place: Int) -> Bool { self is :rob(theft, _, _) and theft.place == place }
 
 // The same phrase and seed always give the same film.
 pub fn tell(wanted: Phrase, seed: Int) -> Film {
   claim terminates
-  claim result.scenes.last() is some(last) and spells(last.letters, wanted)
+
+  // The last frame has the phrase's letters, each in view at its place in the note.
+  claim result.scenes.last() is some(last)
+    and spells(last.letters, wanted)
+    and lie_in_note(last.letters, wanted, last.left)
 
   var rng = random.new(seed)
   thefts = heist.plan(wanted, edit rng)
@@ -70,6 +81,7 @@ pub fn tell(wanted: Phrase, seed: Int) -> Film {
   }
 
   spread_and_sink(edit set, wanted)
+  prove spells(set.letters, wanted)
   set.film()
 }
 
@@ -216,6 +228,8 @@ fn spread_and_sink(edit set: Stage, wanted: Phrase) {
     if set.haul.has(place) { place < wanted.size }
   }
 
+  claim lie_in_note(set.letters, wanted, set.left)
+
   set.frame_flats()
   set.flow_to(set.land.flats() - 12, 2)
   set.caption = "That's everything on the list. It makes a run for the flats."
@@ -226,6 +240,8 @@ fn spread_and_sink(edit set: Stage, wanted: Phrase) {
   set.caption = "It spreads out..."
   set.water.sound = "ahhh"
   for percent in 0..=100 by 4 {
+    invariant set.is_bound_for_flats()
+
     set.pool.percent = percent
     set.hold(1)
   }
@@ -235,6 +251,7 @@ fn spread_and_sink(edit set: Stage, wanted: Phrase) {
   set.lift_to(0)
   spots = flats.lay_out(wanted, set.land.flats())
   for place, spot in spots {
+    invariant set.is_bound_for_flats()
     invariant every letter in set.letters {
       if letter.place < place { letter.course == :bound_for(spots[letter.place]) }
     }
@@ -244,16 +261,23 @@ fn spread_and_sink(edit set: Stage, wanted: Phrase) {
     if place == wanted.size / 2 { set.hold_panel(1) }
   }
 
+  prove every letter in set.letters { letter.course == :bound_for(spots[letter.place]) }
+  prove loot.have_roomy_homes(set.letters)
   set.wait_for_stragglers()
   set.hold(10)
   sink(edit set)
 }
 
 fn sink(edit set: Stage) {
+  proved require set.is_at_rest()
+  claim set.is_at_rest() and loot.have_same_courses(set.letters, old set.letters)
+
   set.caption = "It spreads out... and sinks away."
   set.pool.is_sinking = true
   set.water.depth = 0
   for percent in reverse 5..=50 {
+    invariant set.is_at_rest() and loot.have_same_courses(set.letters, old set.letters)
+
     set.pool.percent = 2 * percent
     set.hold(1)
   }
