@@ -48,3 +48,12 @@ expect parse("café") fails :unstocked('é')
 expect parse([0xff]) fails :not_text
 expect name('é') == "\"é\""
 expect name('\u{1b}') == "U+001B"
+
+test "a phrase can have just the characters that the refusal lists" {
+  char = Char(u8(each(33..=126)))
+  if char is 'A'..='Z' | 'a'..='z' | '0'..='9' | '.' | ',' | '!' | '?' | '\'' | '-' | '&' {
+    expect parse("{char}") == "{char}".upper_ascii()
+  } else {
+    expect parse("{char}") fails :unstocked(_)
+  }
+}

@@ -84,6 +84,15 @@ test "the note's scraps are in the colors of the robbed shops, one for each" {
   check_scraps(last_picture(film))
 }
 
+test "twenty letters are stolen out of order, from boards of twenty colors" {
+  film = tell("ABCDEFGHIJKLMNOPQRST", each(1..4))
+  boards = painted_letters(last_picture(film)).map(((_, cell)) => cell.paint.ground)
+  expect Set.of(boards).size == 20
+
+  newest_first = film.scenes[film.scenes.size - 1].letters.map(letter => letter.place)
+  expect not newest_first.is_sorted() and not newest_first.reversed().is_sorted()
+}
+
 // Runs the film backward from the note, and follows each letter by its shape and paint alone.
 // Returns what each one's sign said when the letter was last seen on it.
 fn trace_to_signs(film: Film) -> List<Text> {
