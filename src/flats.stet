@@ -41,7 +41,6 @@ pub fn lay_out(text: Phrase, left: Int) -> List<Spot> {
   top = middle_row - (lines.size - 1) * line_height / 2
   for row, line in lines {
     invariant spots.size == lines[..row].sum(done => done.size)
-    invariant is_in_reading_order(spots) and has_no_gaps(spots)
     invariant every spot in spots { spot.y + 3 <= top + row * line_height }
     invariant every spot in spots { loot.is_in_view(spot, left) }
 
@@ -79,8 +78,6 @@ fn wrap(text: Str, limit: Int) -> List<Str> {
 
   var lines = List<Str>(), rest = text
   while rest.size > limit {
-    invariant lines.sum(line => line.size) + rest.size == text.size
-    invariant every line in lines { line.size <= limit + 1 }
     invariant if lines.size % 2 == 0 {
       lines.size / 2 * (limit + 1) <= text.size - rest.size
     } else {

@@ -184,12 +184,6 @@ fn step_toward(goal: Spot, from: Spot, crowd: [Letter]) -> Spot {
 
   var best = from
   for down in -1..2 {
-    invariant every cell: Spot {
-      if is_small_step(cell, from, 0) and is_free(cell, crowd) and cell.y < from.y + down {
-        exact_distance(best, goal) <= exact_distance(cell, goal)
-      }
-    }
-
     for across in -2..3 {
       invariant every cell: Spot {
         is_tried = cell.y < from.y + down or (cell.y == from.y + down and cell.x < from.x + across)

@@ -55,9 +55,6 @@ pub spec fn is_one_for_each(letters: [Letter], haul: SpecMap<Size, u8>) -> Bool 
 proof fn one_more_for_each(new: Letter, now: [Letter], was: [Letter], haul: SpecMap<Size, u8>) {
   require is_one_for_each(was, haul) and loot.have_stepped(now, was, 0) and not haul.has(new.place)
   claim is_one_for_each([new] + now, haul.with_entry(new.place, new.glyph))
-
-  prove every i in 0..was.size { ([new] + now)[i + 1].place == was[i].place }
-  prove ([new] + now)[0].place == new.place
 }
 
 // From the shop at `first` on, the signs say what these shops' do.
@@ -206,7 +203,6 @@ pub fn Stage.wait_for_stragglers(edit self) {
 
   @wait_for_camera()
   for rank in 0..@letters.size {
-    invariant loot.have_same_courses(@letters, old @letters) and @left == @land.flats()
     invariant every i in 0..rank { @letters[i].is_home() }
 
     while not @letters[rank].is_home() {

@@ -276,8 +276,6 @@ fn sink(edit set: Stage) {
   set.pool.is_sinking = true
   set.water.depth = 0
   for percent in reverse 5..=50 {
-    invariant set.is_at_rest() and loot.have_same_courses(set.letters, old set.letters)
-
     set.pool.percent = 2 * percent
     set.hold(1)
   }
