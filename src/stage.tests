@@ -50,3 +50,11 @@ test "a letter that's in the way is drawn back before the next is lifted" {
     == [('P', 0), ('O', -1)]
   expect stage.shops[0].sign == "  EN"
 }
+
+test "the note waits for a camera that has fallen behind" {
+  var stage = two_shops()
+  stage.frame_flats()
+  stage.water.nose = stage.land.flats() + 48
+  stage.wait_for_stragglers()
+  expect stage.left == stage.land.flats()
+}
