@@ -19,12 +19,18 @@
 ## Other rules
 - A phrase is put in capitals, and each run of spaces becomes one, before its length is counted.
 - Letters are stolen in a shuffled order, and only sort themselves out on the flats.
+- The note's lines break between words. A word of more than 22 letters goes on in the next line,
+  with no hyphen.
 - C and L come from COLD DRINKS and PLANTS FOR SALE first. A joke is only repeated, at another shop,
   once all of its letter's jokes have been used.
 - No two robbed shops have the same paint. Up to twenty, no two even have the same color of board.
+- Lettering has a contrast of at least 3 to 1 with its board.
 - The first shop gets the whole routine: a sniff at the post, a double back and a wait.
 - A phrase of two letters or more passes at least one shop that isn't robbed.
 - Each line of input gets its own show, and a blank line is skipped.
 - A refused phrase gets a message on standard error, and the next line is read. The exit code is
   then 1, unless the line was typed at a terminal. It's 2 for a bad option or unreadable input.
+- If the window gets too small during a show, the rest is printed at once as a comic strip. The
+  animation comes back when there's room, which in practice means the next show.
+- `--color` overrides `NO_COLOR`. A terminal whose `TERM` is `dumb` is treated as a pipe.
 - Color always uses the palette of 256, even if the terminal only says that it has 16.

@@ -36,20 +36,23 @@ The 142 jokes are in src/jokes.stet, one to a line. To add one, mark its letter 
 add any new word to the list in src/jokes.tests.
 
 ## What's proved, and what's tested
-Proved:
-- The plan has exactly one theft for each letter of the phrase, from a sign that has that letter
-  there, and no other thefts. That the show acts the plan out is only tested.
-- When the stolen letters move, each keeps its shape and paint, goes at most one row and two columns
-  beyond where the current takes it, and doesn't move on top of another. Drawing them, and keeping
-  them in view, is only tested.
+A show is worked out in full, as a film, before its first frame is printed. The proofs are about that
+film and its pictures, for every phrase and seed.
 
-Tested:
-- The note says the phrase, and the signs have lost those letters and no others.
-- Every letter can be followed, frame by frame, from the mud back to a sign of its own. A script does
-  this with the longest phrases, from what the built program prints on a real terminal.
-- Every robbed sign is made of real words or numbers, by a list that was read through, and not by a
-  dictionary. Every letter has at least three signs, and can be stolen sixty times.
-- No letter is taken while its shopkeeper is looking.
+| Rule | Proved | Only tested |
+|-|-|-|
+| The note says the phrase | The last frame has the phrase's letters, all in view, in reading order and clear of each other. On a line, letters are three or four columns apart unless there's a space between them. | Turning what was typed into a phrase. Where the lines break. The scraps of board around the letters. |
+| It takes only what it needs | One letter comes loose for each of the phrase's, and no others. | That each comes from a shop of its own, and that the signs lose those letters and no others. |
+| A letter can be followed | It starts on a sign that has that letter there, in that paint. From then on it's in every frame, keeps its shape and paint, and never shares a cell with another. It moves at most four columns and one row on the screen from one frame to the next. Whenever it's in view, it's drawn with nothing over it. | That it stays in view on the way. Drawing the signs. That each paint is different, can be read on its board and stands out from the water and the mud. |
+| The keeper isn't looking | In the frame before a letter comes loose, its keeper has a pose that's marked as not looking. | That those poses are drawn with faces that can't see, and are held as the letter goes. |
+| Robbed signs are real words | Nothing. | Every sign, by a list that was read through, and not by a dictionary. |
+| Any letter can be stolen | Nothing. | Every letter has at least three signs, and each character that's accepted can be stolen sixty times. |
+| The show ends | Working out the film never goes on forever, and the letters can't jam on the way to the mud. | That nothing panics. |
 
-Checked at run time: that the letters don't jam on the way to their places in the mud. The program
-would stop with a panic if they did.
+Printing the pictures is only tested, as are the options, `NO_COLOR`, the exit codes and a window that
+changes size. One script follows every letter of the longest phrases through what the built program
+prints on a real terminal.
+
+Checked at run time: indexes, ranges and sums, and that a phrase's letters have signs in stock. If
+one of those failed while the film was being worked out, the program would panic before the show
+began. The proofs say nothing of such a run, and take it that working out a position doesn't overflow.
