@@ -184,6 +184,27 @@ test "the owner of PANTS FOR SALE pauses, and then hangs out some trousers" {
   expect robbed.last()?.prop == :trousers
 }
 
+// The jokes whose punch lines the captions give, in the order that they're given.
+fn jokes_told(film: Film) -> List<Joke> {
+  var captions = film.scenes.map(scene => scene.caption)
+  captions.dedup()
+  captions.filter_map(caption => {
+    jokes.stock.first_where(joke => caption.starts_with("{joke.sign} is left saying "))
+  })
+}
+
+fn signs_robbed_of(letter: u8, film: Film) -> List<Text> {
+  jokes_told(film).filter(joke => joke.letter() == letter).map(joke => joke.sign)
+}
+
+test "HELLO robs PLANTS FOR SALE before any other sign with an L" {
+  expect signs_robbed_of('L', tell("HELLO", each(1..5))).first() == "PLANTS FOR SALE"
+}
+
+test "PIZZAZZ tells all three jokes for Z before it repeats one" {
+  expect Set.of(signs_robbed_of('Z', tell("PIZZAZZ", each(1..5)))[..3]).size == 3
+}
+
 test "some shops are passed by, and keep their signs" {
   scenes = tell("HI", each(1..4)).scenes
   met = Decoy.all.filter(decoy => scenes.any(scene => scene.caption == decoy.caption))
