@@ -205,6 +205,28 @@ test "PIZZAZZ tells all three jokes for Z before it repeats one" {
   expect Set.of(signs_robbed_of('Z', tell("PIZZAZZ", each(1..5)))[..3]).size == 3
 }
 
+// The phrase has only a few letters, so that they soon run out of jokes.
+type Regular = c | l | z | q
+
+test "whatever the phrase, the classics come first, and no joke comes round early" (
+  first: Regular,
+  others: List<Regular>,
+  seed: Int,
+) {
+  set_time_limit(120s)
+  wanted = ([first] + others.first_items(15)).map(letter => letter.name).join("").upper_ascii()
+  film = tell(wanted, seed)
+  for letter in Set.of(wanted.bytes) {
+    signs = signs_robbed_of(letter, film)
+    expect signs.size == wanted.bytes.count(other => other == letter)
+    if letter == 'C' { expect signs[0] == "COLD DRINKS" }
+    if letter == 'L' { expect signs[0] == "PLANTS FOR SALE" }
+    for round in signs.chunks(jokes.with_letter(letter).size) {
+      expect Set.of(round).size == round.size
+    }
+  }
+}
+
 test "some shops are passed by, and keep their signs" {
   scenes = tell("HI", each(1..4)).scenes
   met = Decoy.all.filter(decoy => scenes.any(scene => scene.caption == decoy.caption))
