@@ -19,14 +19,27 @@ pub fn plan(wanted: Phrase, edit rng: random.Rng) -> List<Theft> {
     theft.place < wanted.size and theft.joke.sign[theft.joke.at] == wanted[theft.place]
   }
 
-  var thefts = List<Theft>()
+  var places = List<Size>()
   for place in 0..wanted.size {
-    if wanted[place] != ' ' {
-      thefts.push(Theft { place, joke: freshest_joke(wanted[place], thefts, edit rng) })
+    invariant every done in 0..wanted.size {
+      places.count(other => other == done)
+        == if done < place and wanted[done] != ' ' { 1 } else { 0 }
     }
+
+    if wanted[place] != ' ' { places.push(place) }
   }
 
-  rng.shuffle(edit thefts)
+  // Each joke is chosen for what has been told before it, so the order is settled first.
+  rng.shuffle(edit places)
+  var thefts = List<Theft>()
+  for index, place in places {
+    invariant every done in 0..wanted.size {
+      thefts.count(theft => theft.place == done) == places[..index].count(other => other == done)
+    }
+
+    thefts.push(Theft { place, joke: freshest_joke(wanted[place], thefts, edit rng) })
+  }
+
   thefts
 }
 

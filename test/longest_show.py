@@ -86,5 +86,4 @@ def main(seed):
 
 
 if __name__ == "__main__":
-    # With seed 24, a letter once jumped across the crowded water.
     main(int(sys.argv[1]) if len(sys.argv) > 1 else 24)
