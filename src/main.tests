@@ -1,5 +1,5 @@
 // These run the real main on a simulated machine.
-import server/scenarios { CommandResult, becomes_true, run_command, start_command }
+import server/scenarios { CommandResult, becomes_true, run_command, start_command, wait }
 
 fn on_machine(scene: fn()) { scenarios.run(main, autostart: false, scene) }
 
@@ -62,6 +62,18 @@ test "at a terminal it asks, and asks again after a refusal and after a show" wi
     shown = process.terminal_output()
     expect shown.count("No sign in the canyon") == 1 and shown.count("It left a note.") == 1
     expect not shown.contains("\u{1b}[23A")
+  })
+}
+
+test "a phrase that's waiting its turn doesn't snatch the note away" with scenarios {
+  on_machine(() => {
+    process = start_command("NO_COLOR=1 --seed 1", piped_input: "l\nc\n", has_terminal: true)
+    expect becomes_true(1m, () => process.terminal_output().contains("It left a note."))
+
+    wait(1s)
+    expect not process.terminal_output().contains("Still to get: C")
+    expect process.wait_for_exit(1m) == 0
+    expect process.terminal_output().contains("Still to get: C")
   })
 }
 
