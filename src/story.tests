@@ -247,6 +247,17 @@ test "every caption, and whatever is said at the shop in hand, is shown whole" {
   }
 }
 
+// The next show may start as soon as the film ends, so the last frame gets no extra time.
+fn check_reading_time(film: Film) {
+  for run in film.scenes.chunks_by(scene => scene.caption[..]) {
+    expect frame_time * run.size >= 500ms
+  }
+
+  // People read subtitles at about fifteen letters a second.
+  finished = film.scenes.filter(scene => scene.pool.is_gone())
+  expect frame_time * finished.size >= max(2s, 1s * finished[0].letters.size / 15)
+}
+
 // A word of more than 22 letters goes on in the next line, which a reader takes for a space.
 fn as_read(wanted: Phrase) -> Text {
   wanted.words()
@@ -266,11 +277,12 @@ fn check_show(wanted: Phrase, seed: Int) {
   expect read_note(last_picture(film)) == as_read(wanted)
   expect read_plain_note(last_picture(film)) == as_read(wanted)
   check_scraps(last_picture(film))
+  check_reading_time(film)
 }
 
 type StockIndex = Int where 0 <= it < jokes.stock.size
 
-test "whatever the phrase, its letters stay in view, and the note has its words" (
+test "whatever the phrase, its letters stay in view, and its note can be read" (
   first: StockIndex,
   others: List<StockIndex?>,
   seed: Int,
