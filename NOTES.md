@@ -27,6 +27,7 @@
 - Lettering has a contrast of at least 3 to 1 with its board.
 - The first shop gets the whole routine: a sniff at the post, a double back and a wait.
 - A phrase of two letters or more passes at least one shop that isn't robbed.
+- The finished note stays for two to five seconds, by its length, before the next show or question.
 - Each line of input gets its own show, and a blank line is skipped.
 - A refused phrase gets a message on standard error, and the next line is read. The exit code is
   then 1, unless the line was typed at a terminal. It's 2 for a bad option or unreadable input.

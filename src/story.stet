@@ -287,5 +287,7 @@ fn sink(edit set: Stage) {
   set.pool.percent = 0
   set.caption = "It left a note."
   set.tally = "{set.letters.size.with_noun("sign", "signs")} robbed. Nothing left over."
-  set.hold_panel(1)
+
+  // Another show may follow at once, so the film itself has to leave time to read the note.
+  set.hold_panel(40 + set.letters.size)
 }
