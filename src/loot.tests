@@ -18,6 +18,19 @@ test "two letters that meet head on get past each other" {
   expect picture.plain_lines()[0] == "B{" ".repeat(ends[1].x - 1)}A"
 }
 
+test "a letter that's blocked at the picture's top or bottom doesn't leave it to get by" {
+  var rng = random.new(1)
+  land = Canyon.new(1, edit rng)
+  (edge, inside) = each((canyon.last_row, canyon.last_row - 1), (0, 1))
+  spots = [Spot { x: 10, y: edge }, Spot { x: 8, y: edge }, Spot { x: 8, y: inside }]
+  var letters = List.filled_by(3, index => Letter.new('A', gilt, index, spots[index]))
+  for edit letter in letters { letter.course = :bound_for(letter.spot) }
+  letters[0].course = :bound_for(Spot { x: 0, y: edge })
+
+  tumble(edit letters, Flood { nose: 0 }, 0, land, 0)
+  expect letters[0].spot == Spot { x: 9, y: edge }
+}
+
 test "letters fall into the water, and keep tumbling inside it" {
   var rng = random.new(1)
   land = Canyon.new(1, edit rng)

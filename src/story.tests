@@ -312,6 +312,10 @@ test "the longest words and the tallest notes keep their spaces" {
   check_show(each(awkward), 1)
 }
 
+test "a crowd on the flats pushes no letter under the caption" {
+  check_show("A73GE2MVQ'H.JXNYFU&OI3-RZZ2RT&PEIV8&NRDP4!IL78F4YO&Y,FMM6VF2", 600_581)
+}
+
 test "without color, nothing comes between the note's letters" {
   lines = last_picture(tell("HI, JO!", each(1..6))).plain_lines()
   expect lines.any(line => line.contains("   H   I   ,       J   O   !"))
