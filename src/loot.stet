@@ -16,8 +16,12 @@ pub type Letter {
   pub readonly spot: Spot,
   pub course: Course = :held,
 }
+  // It's never above the picture, or down among the captions.
+  claim 0 <= @spot.y <= canyon.last_row
 
 pub fn Letter.new(glyph: u8, paint: Paint, place: Size, spot: Spot) -> Letter {
+  require 0 <= spot.y <= canyon.last_row
+
   Letter { glyph, paint, place, spot }
 }
 

@@ -61,8 +61,8 @@ fn head_on_crowd() -> List<Letter> {
   for y in -2..=2 {
     reach = [5, 4, 2][y.abs()]
     for x in -reach..=reach {
-      var letter = Letter.new('A', gilt, letters.size, Spot { x, y })
-      letter.course = :bound_for(Spot { x: -3 * x, y: -3 * y })
+      var letter = Letter.new('A', gilt, letters.size, Spot { x, y: 10 + y })
+      letter.course = :bound_for(Spot { x: -3 * x, y: 10 - 3 * y })
       letters.push(letter)
     }
   }
