@@ -17,7 +17,9 @@ pub type Letter {
   pub course: Course = :held,
 }
   // It's never above the picture, or down among the captions.
-  claim 0 <= @spot.y <= canyon.last_row
+  claim is_in_picture_rows(@spot)
+
+spec fn is_in_picture_rows(spot: Spot) -> Bool { 0 <= spot.y <= canyon.last_row }
 
 pub fn Letter.new(glyph: u8, paint: Paint, place: Size, spot: Spot) -> Letter {
   require 0 <= spot.y <= canyon.last_row
@@ -122,9 +124,11 @@ pub fn tumble(edit letters: [Letter], water: Flood, current: Current, land: Cany
 // Every letter is bound for the note, and no two for the same cell or for cells side by side.
 pub spec fn have_roomy_homes(letters: [Letter]) -> Bool {
   every i in 0..letters.size {
-    letters[i].course is :bound_for(_) and every j in 0..letters.size {
-      i == j or have_room(home_of(letters[i]), home_of(letters[j]))
-    }
+    letters[i].course is :bound_for(home)
+      and is_in_picture_rows(home)
+      and every j in 0..letters.size {
+        i == j or have_room(home_of(letters[i]), home_of(letters[j]))
+      }
   }
 }
 
@@ -175,7 +179,8 @@ pub fn bring_in(edit letters: List<Letter>, rank: Size, water: Flood, land: Cany
   letters[rank].spot = next
 }
 
-// Returns the free cell within a step that's nearest the goal, or `from` if none is nearer.
+// Returns the free cell within a step that's nearest the goal, or `from` if none is nearer. The
+// cells above and below the picture are never free.
 fn step_toward(goal: Spot, from: Spot, crowd: [Letter]) -> Spot {
   claim is_small_step(result, from, 0)
   claim result == from or is_free(result, crowd)
@@ -197,7 +202,9 @@ fn step_toward(goal: Spot, from: Spot, crowd: [Letter]) -> Spot {
       }
 
       spot = Spot { x: from.x + across, y: from.y + down }
-      if distance(spot, goal) < distance(best, goal) and crowd.all(letter => letter.spot != spot) {
+      if distance(spot, goal) < distance(best, goal)
+          and 0 <= spot.y <= canyon.last_row
+          and crowd.all(letter => letter.spot != spot) {
         best = spot
       }
     }
@@ -222,12 +229,13 @@ pub spec fn exact_distance(a: Spot, b: Spot) -> Int {
 }
 
 spec fn is_free(spot: Spot, crowd: [Letter]) -> Bool {
-  every letter in crowd { letter.spot != spot }
+  is_in_picture_rows(spot) and every letter in crowd { letter.spot != spot }
 }
 
 // Letters that have room around them can't block both the straight step toward a home and the one
 // beside it.
 proof fn has_a_way_through(from: Spot, home: Spot, crowd: [Letter]) {
+  require is_in_picture_rows(from) and is_in_picture_rows(home)
   require from != home and every letter in crowd { have_room(letter.spot, home) }
   require every i in 0..crowd.size {
     every j in 0..crowd.size { i == j or have_room(crowd[i].spot, crowd[j].spot) }
