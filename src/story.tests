@@ -321,6 +321,12 @@ test "without color, nothing comes between the note's letters" {
   expect lines.any(line => line.contains("   H   I   ,       J   O   !"))
 }
 
+test "without color, a speck of sand isn't taken for a stolen period" {
+  lines = last_picture(tell("HAPPY BIRTHDAY GRANDMA WE LOVE YOU SO MUCH", 1)).plain_lines()
+  line = lines.first_where(line => line.contains("H  A  P  P  Y")) else panic("it's in the note")
+  expect line.replace(" ", "") == "HAPPYBIRTHDAYGRANDMA"
+}
+
 test "the list is ticked off as the letters are taken" {
   var tallies = tell("A A", 1).scenes.map(scene => scene.tally)
   tallies.dedup()
