@@ -36,15 +36,13 @@ test "the note in the mud says the phrase" {
   expect read_note(last_picture(tell(wanted, each(1..4)))) == wanted
 }
 
-// The mud is smooth between the letters of a line, so without color a letter is whatever is there.
+// Without color, any mark on one of the note's lines could be a letter, so each is read whole.
 fn read_plain_note(picture: Canvas) -> Text {
   letters = painted_letters(picture)
   lines = picture.plain_lines()
   var words = List<Text>()
   for row in letters.chunks_by(((spot, _)) => spot.y) {
-    first = row[0].0
-    last = row[row.size - 1].0
-    line = lines[first.y][first.x - picture.left - 2..].first_bytes(last.x - first.x + 5)
+    line = lines[row[0].0.y]
     for word in line.trim().split_text("    ") {
       if not word.is_blank() { words.push(word.replace(" ", "")) }
     }
