@@ -58,6 +58,11 @@ pub fn Canvas.sketch(edit self, x: Int, y: Int, text: Str, ink: Color) {
   }
 }
 
+// Rubs out a row's marks, and leaves its ground.
+pub fn Canvas.wipe_row(edit self, y: Int) {
+  for edit cell in @cells[y * width..(y + 1) * width] { cell.glyph = ' ' }
+}
+
 pub fn Canvas.plain_lines(self) -> List<Text> {
   List.filled_by(height, y => plain_line(@cells[y * width..(y + 1) * width]))
 }

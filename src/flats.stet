@@ -114,18 +114,19 @@ fn remoteness(x: Int, y: Int, percent: Int, source: Spot, land: Canyon) -> F64 {
   across.powi(4) + down.powi(4) + 0.1 * (F64(x) / 3.0 + F64(y)).sin()
 }
 
-// The mud reaches as far as the water did. It's smooth along the note's lines, where a mark could
-// be read as punctuation.
+// The mud reaches as far as the water did. Along the note's lines, where a mark could be read as
+// punctuation, both it and the sand beyond it are smooth.
 pub fn Pool.draw_mud(self, edit picture: Canvas, source: Spot, land: Canyon, letters: [Letter]) {
   if not @is_sinking { return }
 
   for y in canyon.horizon..=canyon.last_row {
-    marks = if letters.any(letter => letter.spot.y == y) { " " } else { "_~" }
     for x in picture.left..picture.right() {
       if remoteness(x, y, 100, source, land) < 1.0 {
-        picture.put(x, y, canyon.speckle(x, y, marks, 17), Paint { ink: 94, ground: 137 })
+        picture.put(x, y, canyon.speckle(x, y, "_~", 17), Paint { ink: 94, ground: 137 })
       }
     }
+
+    if letters.any(letter => letter.spot.y == y) { picture.wipe_row(y) }
   }
 
   for letter in letters { draw_scrap(edit picture, letter) }
