@@ -7,6 +7,17 @@
   own. A phrase with anything else, such as an accented letter, is refused and not respelled.
 - **Can a program that prints whole lines animate?** Here it does: on a terminal, each frame is
   printed as whole lines over the last one. Anywhere else, the main frames make a comic strip.
+- **Should a show survive a window that's briefly too small?** Here it doesn't. The rest is printed
+  at once as a comic strip, which gives the ending away, and the animation comes back with the next
+  show. It could pause until there's room. In a window of under 79 columns, the strip's lines wrap.
+- **How should a word of more than 22 letters lie in the mud?** Here it goes on in the next line with
+  no hyphen, so it looks like two words. A hyphen would have to be stolen, or be the one mark that
+  wasn't. The phrase could be refused instead.
+- **Must a sign read as real words at the moment of the theft?** Here it says P ANTS FOR SALE for a
+  second or two, and in one panel of the strip, to show where the letter was. Then the gap closes.
+- **Should typing be hidden during a show?** Here it's echoed, and kept as the next phrase. Each Enter
+  moves the picture down a row, and leaves a stale row above it. Hiding it would mean changing the
+  terminal's mode, and not just reading lines.
 
 ## Rules that must always hold
 1. The note in the mud says my phrase.
@@ -19,8 +30,7 @@
 ## Other rules
 - A phrase is put in capitals, and each run of spaces becomes one, before its length is counted.
 - Letters are stolen in a shuffled order, and only sort themselves out on the flats.
-- The note's lines break between words. A word of more than 22 letters goes on in the next line,
-  with no hyphen.
+- The note's lines break between words, unless a word is longer than a line.
 - C and L come from COLD DRINKS and PLANTS FOR SALE first. A joke is only repeated, at another shop,
   once all of its letter's jokes have been used.
 - No two robbed shops have the same paint. Up to twenty, no two even have the same color of board.
@@ -31,7 +41,5 @@
 - Each line of input gets its own show, and a blank line is skipped.
 - A refused phrase gets a message on standard error, and the next line is read. The exit code is
   then 1, unless the line was typed at a terminal. It's 2 for a bad option or unreadable input.
-- If the window gets too small during a show, the rest is printed at once as a comic strip. The
-  animation comes back when there's room, which in practice means the next show.
-- `--color` overrides `NO_COLOR`. A terminal whose `TERM` is `dumb` is treated as a pipe.
+- `--color` overrides `NO_COLOR`. A terminal whose `TERM` is `dumb` or unset is treated as a pipe.
 - Color always uses the palette of 256, even if the terminal only says that it has 16.

@@ -41,18 +41,19 @@ film and its pictures, for every phrase and seed.
 
 | Rule | Proved | Only tested |
 |-|-|-|
-| The note says the phrase | The last frame has the phrase's letters, all in view, in reading order and clear of each other. On a line, letters are three or four columns apart unless there's a space between them. | Turning what was typed into a phrase. Where the lines break. The scraps of board around the letters. |
+| The note says the phrase | The last frame has the phrase's letters, all in view, in reading order and clear of each other. On a line, letters are three or four columns apart unless there's a space between them. | Turning what was typed into a phrase. Where the lines break. The scraps of board around the letters. That no other mark lies on the note's lines, and that it stays long enough to read. |
 | It takes only what it needs | One letter comes loose for each of the phrase's, and no others. | That each comes from a shop of its own, and that the signs lose those letters and no others. |
-| A letter can be followed | It starts on a sign that has that letter there, in that paint. From then on it's in every frame, keeps its shape and paint, and never shares a cell with another. It moves at most four columns and one row on the screen from one frame to the next. Whenever it's in view, it's drawn with nothing over it. | That it stays in view on the way. Drawing the signs. That each paint is different, can be read on its board and stands out from the water and the mud. |
+| A letter can be followed | It starts on a sign that has that letter there, in that paint. From then on it's in every frame, keeps its shape and paint, and never shares a cell with another. It moves at most four columns and one row on the screen from one frame to the next. It never goes above the picture or down among the captions. Whenever it's in view, it's drawn with nothing over it. | That it never goes off the left or the right of the picture. Drawing the signs. That each paint is different, can be read on its board and stands out from the water and the mud. |
 | The keeper isn't looking | In the frame before a letter comes loose, its keeper has a pose that's marked as not looking. | That those poses are drawn with faces that can't see, and are held as the letter goes. |
 | Robbed signs are real words | Nothing. | Every sign, by a list that was read through, and not by a dictionary. |
-| Any letter can be stolen | Nothing. | Every letter has at least three signs, and each character that's accepted can be stolen sixty times. |
+| Any letter can be stolen | Nothing. | Every letter has at least three signs, and each character that's accepted can be stolen sixty times. The order of the jokes. |
 | The show ends | Working out the film never goes on forever, and the letters can't jam on the way to the mud. | That nothing panics. |
 
 Printing the pictures is only tested, as are the options, `NO_COLOR`, the exit codes and a window that
 changes size. One script follows every letter of the longest phrases through what the built program
 prints on a real terminal.
 
-Checked at run time: indexes, ranges and sums, and that a phrase's letters have signs in stock. If
-one of those failed while the film was being worked out, the program would panic before the show
-began. The proofs say nothing of such a run, and take it that working out a position doesn't overflow.
+Checked at run time: indexes, ranges and sums, that a phrase's letters have signs in stock, and that
+a robbed sign isn't above or below the picture. If one of those failed while the film was being worked
+out, the program would panic before the show began. The proofs say nothing of such a run, and take it
+that working out a position doesn't overflow.
