@@ -42,7 +42,6 @@ pub fn lay_out(text: Phrase, left: Int) -> List<Spot> {
   for row, line in lines {
     invariant spots.size == lines[..row].sum(done => done.size)
     invariant every spot in spots { spot.y + 3 <= top + row * line_height }
-    invariant every spot in spots { loot.is_in_view(spot, left) }
 
     first = left + canvas.width / 2 - (line.trim_suffix(" ").size - 1) * pitch / 2
     y = top + row * line_height

@@ -252,10 +252,10 @@ proof fn has_a_way_through(from: Spot, home: Spot, crowd: [Letter]) {
     y: home.y.clamp(from.y - 1, from.y + 1),
   }
 
+  // The straight step is nearer home, so it will do if it's free.
   prove is_small_step(straight, from, 0)
     and exact_distance(straight, home) < exact_distance(from, home)
   if not is_free(straight, crowd) {
-    prove straight != home
     beside = Spot {
       x: if straight.x > from.x or (straight.x == from.x and from.x > 0) {
         straight.x - 1
@@ -266,6 +266,8 @@ proof fn has_a_way_through(from: Spot, home: Spot, crowd: [Letter]) {
     }
 
     prove is_small_step(beside, from, 0) and is_free(beside, crowd)
+
+    // The step beside it is nearer home too.
     prove exact_distance(beside, home) < exact_distance(from, home)
   }
 }

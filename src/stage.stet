@@ -203,8 +203,6 @@ pub fn Stage.wait_for_stragglers(edit self) {
 
   @wait_for_camera()
   for rank in 0..@letters.size {
-    invariant every i in 0..rank { @letters[i].is_home() }
-
     while not @letters[rank].is_home() {
       invariant loot.have_same_courses(@letters, old @letters) and @left == @land.flats()
       invariant every i in 0..rank { @letters[i].is_home() }
