@@ -1,23 +1,7 @@
 # Notes
 
 ## Open questions about the spec
-- **How short is a short phrase?** Here it's 60 characters. That's as many letters as can tumble in
-  sight at once, and then lie in the mud, on an 80 by 24 terminal. A longer phrase is refused.
-- **What about characters outside the alphabet?** Digits and `. , ! ? ' - &` have signs of their
-  own. A phrase with anything else, such as an accented letter, is refused and not respelled.
-- **Can a program that prints whole lines animate?** Here it does: on a terminal, each frame is
-  printed as whole lines over the last one. Anywhere else, the main frames make a comic strip.
-- **Should a show survive a window that's briefly too small?** Here it doesn't. The rest is printed
-  at once as a comic strip, which gives the ending away, and the animation comes back with the next
-  show. It could pause until there's room. In a window of under 79 columns, the strip's lines wrap.
-- **How should a word of more than 22 letters lie in the mud?** Here it goes on in the next line with
-  no hyphen, so it looks like two words. A hyphen would have to be stolen, or be the one mark that
-  wasn't. The phrase could be refused instead.
-- **Must a sign read as real words at the moment of the theft?** Here it says P ANTS FOR SALE for a
-  second or two, and in one panel of the strip, to show where the letter was. Then the gap closes.
-- **Should typing be hidden during a show?** Here it's echoed, and kept as the next phrase. Each Enter
-  moves the picture down a row, and leaves a stale row above it. Hiding it would mean changing the
-  terminal's mode, and not just reading lines.
+None.
 
 ## Rules that must always hold
 1. The note in the mud says my phrase.
@@ -26,20 +10,54 @@
 4. Every robbed sign still reads as real words.
 5. Any letter can be stolen, as often as my phrase needs it.
 6. No letter is taken while its shopkeeper is looking.
+7. A show is never longer than the time that I gave it.
+8. However short the cut, rules 1 to 6 hold, and the finished note stays as long as in the full show.
+9. Without `--within`, a phrase and a seed give the show that they gave before there was such an
+   option, frame for frame.
 
 ## Other rules
+- A phrase has at most 60 characters. One with anything but A to Z, digits, spaces and
+  `. , ! ? ' - &` is refused, and not respelled.
 - A phrase is put in capitals, and each run of spaces becomes one, before its length is counted.
 - Letters are stolen in a shuffled order, and only sort themselves out on the flats.
-- The note's lines break between words, unless a word is longer than a line.
+- The note's lines break between words, unless a word has more than 22 letters. That's split with no
+  hyphen.
+- A robbed sign may show its gap for a moment, as in P ANTS FOR SALE, before it closes.
 - C and L come from COLD DRINKS and PLANTS FOR SALE first. A joke is only repeated, at another shop,
   once all of its letter's jokes have been used.
 - No two robbed shops have the same paint. Up to twenty, no two even have the same color of board.
 - Lettering has a contrast of at least 3 to 1 with its board.
-- The first shop gets the whole routine: a sniff at the post, a double back and a wait.
-- A phrase of two letters or more passes at least one shop that isn't robbed.
+- In a full show, the first shop gets the whole routine: a sniff at the post, a double back and a wait.
+- In a full show, a phrase of two letters or more passes at least one shop that isn't robbed.
 - The finished note stays for two to five seconds, by its length, before the next show or question.
-- Each line of input gets its own show, and a blank line is skipped.
+- On a terminal, each frame is printed as whole lines over the last one.
+- A window that's too small, even for a moment, gets the rest of the show at once as a comic strip.
+- Typing during a show is echoed, and kept as the next phrase.
+- Each line of input gets its own show, with the whole of any time limit. A blank line is skipped.
 - A refused phrase gets a message on standard error, and the next line is read. The exit code is
   then 1, unless the line was typed at a terminal. It's 2 for a bad option or unreadable input.
 - `--color` overrides `NO_COLOR`. A terminal whose `TERM` is `dumb` or unset is treated as a pipe.
 - Color always uses the palette of 256, even if the terminal only says that it has 16.
+
+### Time
+- A show's length is the time that its frames take at the given `--speed`, with the wait on the note.
+  On a terminal that keeps up, the clock agrees to within a second. After a stall, such as Ctrl-Z, the
+  show goes on at its usual pace, and doesn't race to catch up.
+- `--within` takes a whole number of seconds, at least 1. The least for a phrase is 20, plus 3 for each
+  character but a space, times 100 over the speed, rounded up. From there up, every phrase and seed
+  fits. Below it, the phrase is refused, and the message gives the least.
+- A full show that fits isn't cut. At the usual speed, a cut one ends at most ten seconds early.
+- Each kind of thing is only cut once the kind before is all gone, and what's left of a kind is spread
+  along the whole canyon:
+  1. The feints and waits after the first shop. Such a shop's keeper is looking away from the start.
+  2. The shops that aren't robbed. They're left out of the canyon.
+  3. The keepers' reactions and the pauses around a theft. A shop keeps both or neither.
+  4. The opening, and then the first shop's routine.
+- Nothing on the flats is cut, and nor is a sign's joke. At the usual speed, a robbed sign is wholly in
+  view for half a second before its letter goes, and for a second with its gap closed. Its "is left
+  saying" caption stays for a second and a half. No caption tells of something that was cut.
+- With the same seed, the same signs are robbed, in the same order and paints, whatever the limit.
+- The comic strip is of the same cut. It has a panel for each robbed sign, and one for the note.
+- `--how-long` plays nothing, and prints a line for each phrase, such as `129 seconds with --seed 3`.
+  That's the animation's length, rounded up, even in a pipe or with `--strip`. Without `--seed`, it
+  picks a seed and names it. Refusals, blank lines and exit codes are as for a show.
