@@ -1,4 +1,6 @@
 // These watch the pictures as a viewer would, and hold them to the rules in NOTES.md.
+import codec
+import sha256
 import ./canvas { Canvas, Cell, Spot }
 import ./eyesight
 
@@ -331,4 +333,21 @@ test "the list is ticked off as the letters are taken" {
   expect tallies[0] == "Still to get: A A"
   expect tallies[1] == "Still to get: · A" or tallies[1] == "Still to get: A ·"
   expect tallies[2..] == ["Still to get: nothing", "", "2 signs robbed. Nothing left over."]
+}
+
+// A digest of every frame as it's printed in color, and of which frames are panels.
+fn fingerprint(film: Film) -> Text {
+  var hash = sha256.Sha256.new()
+  for frame in film.scenes {
+    hash.add("{frame.is_panel}{frame.draw(film.land).colored_lines().join("\n")}")
+  }
+
+  codec.hex(hash.digest()[..8])
+}
+
+// These were taken before a show could be cut. The second has every feint, and a decoy.
+test "a full show is the same as it always was, frame for frame" {
+  set_time_limit(120s)
+  expect fingerprint(tell("A", 1)) == "0a1b36b1321b9d18"
+  expect fingerprint(tell("HELLO WORLD", 3)) == "b2f4298b4cf628e0"
 }
