@@ -16,18 +16,24 @@ pub fn fits_terminal() -> Bool {
   }
 }
 
+// A frame that's later than this has been held up, as by Ctrl-Z. To make up that much time, the
+// show would have to race through its jokes.
+const longest_lag = 250ms
+
 // Prints each frame over the one before. Without a frame time, or while the window is too small for
 // that, it prints just the main frames, one below another, and doesn't wait.
 pub fn play(film: Film, style: Style) {
-  var is_over_last_frame = false
+  // Every sleep runs a little over, so frames keep to a timetable, where that doesn't add up.
+  var is_over_last_frame = false, due = Clock.monotonic()
   for frame in film.scenes {
     if style.frame_time is some(frame_time) and fits_terminal() {
       started = Clock.monotonic()
+      due = (if started - due > longest_lag { started } else { due }) + frame_time
       rewind = if is_over_last_frame { "\r\u{1b}[{canvas.height}A" } else { "" }
       lines = lines_of(frame.draw(film.land), style).map(line => line + "\u{1b}[K")
       Console.print(rewind + lines.join("\n"))
       is_over_last_frame = true
-      if tasks.sleep(max(frame_time - (Clock.monotonic() - started), 0s)) is not :woke { return }
+      if tasks.sleep(max(due - Clock.monotonic(), 0s)) is not :woke { return }
     } else if frame.is_panel {
       Console.print(lines_of(frame.draw(film.land), style).join("\n") + "\n")
       is_over_last_frame = false

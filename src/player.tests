@@ -46,3 +46,13 @@ test "a terminal that doesn't know its size gets the animation" {
   Terminal.size.answer_next(:unknown)
   expect fits_terminal()
 }
+
+test "a short hitch is made up, but a show that was stopped goes on at its usual pace" {
+  (hitch, length) = each((200ms, 250ms), (5s, 450ms))
+  started = Clock.monotonic()
+
+  // The clock is read once as the show starts, so this makes its first frame late.
+  Clock.monotonic.answer_next(started - hitch)
+  play(nine_frames(), animated)
+  expect length <= Clock.monotonic() - started < length + 5ms
+}
