@@ -4,6 +4,7 @@ import terminal
 import ./phrase
 import ./player
 import ./story
+import ./timing { Speed }
 
 // A flash flood steals the letters of your phrase from a canyon of shop signs.
 data Options {
@@ -12,13 +13,12 @@ data Options {
   speed: Speed = 100,  // as a percentage of the usual pace
   strip: Bool,         // print a comic strip, and don't animate
   color: Bool,         // use color even in a pipe or a file
+  how_long: Bool,      // say how long the show would take, and don't play it
 }
 
 Options is cli.Cli {
   words as "WORD", seed as "--seed N", speed as "--speed PERCENT"
 }
-
-type Speed = Int where it >= 1, "must be at least 1"
 
 fn choose_style(options: Options) -> player.Style {
   palette = terminal.palette(:output)
@@ -29,7 +29,7 @@ fn choose_style(options: Options) -> player.Style {
 
   player.Style {
     is_colored: options.color or palette is not :plain | :no_color,
-    frame_time: if is_animated { story.frame_time * 100 / options.speed } else { none },
+    frame_time: if is_animated { timing.frame_time(options.speed) } else { none },
   }
 }
 
@@ -42,8 +42,15 @@ fn perform(line: [u8], options: Options) -> Outcome {
   }
 
   wanted = parsed else return :blank
-  film = story.tell(wanted, options.seed else Random.below(1 << 32))
-  player.play(film, choose_style(options))
+  seed = options.seed else Random.below(1 << 32)
+  film = story.tell(wanted, seed)
+  if options.how_long {
+    seconds = timing.seconds_for(film.scenes.size, options.speed)
+    Console.print("{seconds} {if seconds == 1 { "second" } else { "seconds" }} with --seed {seed}")
+  } else {
+    player.play(film, choose_style(options))
+  }
+
   :played
 }
 

@@ -147,3 +147,43 @@ test "a window that shrinks gets the rest as a strip, and the next show if it gr
     expect process.terminal_output().count(rewind) == rewinds + story.tell("L", 1).scenes.size - 1
   })
 }
+
+test "--how-long gives the animation's length, rounded up, and plays nothing" with scenarios {
+  (options, answer) = each(
+    ("", "129 seconds"),
+    ("--strip --speed 200", "65 seconds"),
+    ("--speed 1", "12825 seconds"),
+    ("--speed 9223372036854775807", "1 second"),
+  )
+
+  on_machine(() => {
+    expect run_command("--how-long {options} --seed 3 hello world")
+      == CommandResult { stdout: "{answer} with --seed 3\n" }
+  })
+}
+
+test "--how-long names the seed that it picked, and that show takes that long" with scenarios {
+  on_machine(() => {
+    answer = run_command("--how-long hi").stdout
+    [seconds, "seconds", "with", "--seed", seed] = answer.words().list() else panic("{answer}")
+    promised = 1s * (seconds.to_int() else panic("{answer}"))
+    expect run_command("--how-long hi").stdout != answer
+
+    started = Clock.monotonic()
+    expect start_command("--seed {seed} hi", has_terminal: true).wait_for_exit(2m) == 0
+    expect promised - 1s < Clock.monotonic() - started < promised + 100ms
+  })
+}
+
+test "--how-long refuses and skips the lines that a show would" with scenarios {
+  on_machine(() => {
+    expect run_command("--how-long --seed 1", input: "a\n\n{"b".repeat(61)}\nA\n")
+      == CommandResult {
+        exit_code: 1,
+        stdout: "32 seconds with --seed 1\n".repeat(2),
+        stderr: "That's 61 characters, and the flood can only carry 60.\n",
+      }
+
+    expect run_command("--how-long ' '") == run_command("' '")
+  })
+}

@@ -14,8 +14,6 @@ import ./scene { Film }
 import ./shop { Pose, Shop }
 import ./stage { Stage }
 
-pub const frame_time = 50ms
-
 type Stop = rob(Theft, Paint, Feint) | pass(Decoy)
 
 // There's one letter for each of the phrase's, and no others.

@@ -249,13 +249,11 @@ test "every caption, and whatever is said at the shop in hand, is shown whole" {
 
 // The next show may start as soon as the film ends, so the last frame gets no extra time.
 fn check_reading_time(film: Film) {
-  for run in film.scenes.chunks_by(scene => scene.caption[..]) {
-    expect frame_time * run.size >= 500ms
-  }
+  for run in film.scenes.chunks_by(scene => scene.caption[..]) { expect 50ms * run.size >= 500ms }
 
   // People read subtitles at about fifteen letters a second.
   finished = film.scenes.filter(scene => scene.pool.is_gone())
-  expect frame_time * finished.size >= max(2s, 1s * finished[0].letters.size / 15)
+  expect 50ms * finished.size >= max(2s, 1s * finished[0].letters.size / 15)
 }
 
 // A word of more than 22 letters goes on in the next line, which a reader takes for a space.

@@ -1,0 +1,30 @@
+// How long a film takes to play.
+
+// A percentage of the usual pace, which is twenty frames a second.
+pub type Speed = Int where it >= 1, "must be at least 1"
+
+pub fn frame_time(speed: Speed) -> Duration { 5s / speed }
+
+// Whether this many frames are over within this many seconds.
+pub spec fn are_over_by(frames: Int, speed: Int, seconds: Int) -> Bool {
+  frames * 100 <= seconds * 20 * speed
+}
+
+// The time that the frames take, rounded up. This doesn't add up their `frame_time`, which is only
+// exact to a microsecond.
+pub fn seconds_for(frames: Size, speed: Speed) -> Int {
+  claim are_over_by(frames, speed, result) and not are_over_by(frames, speed, result - 1)
+
+  (5 * frames).ceil_div(speed)
+}
+
+expect frame_time(100) == 50ms and frame_time(200) == 25ms
+
+test seconds_for {
+  20, 100                 => 1
+  21, 100                 => 2
+  21, 1                   => 105
+  14, 70                  => 1
+  15, 70                  => 2
+  12_000, Int.max_value() => 1
+}
