@@ -26,6 +26,9 @@ pub fn Canyon.new(shops: Size, edit rng: random.Rng) -> Canyon {
   Canyon { drops }
 }
 
+// The same bends, with the flats after this many shops.
+pub fn Canyon.ending_after(self, shops: Size) -> Canyon { Canyon { drops: @drops[..shops + 1] } }
+
 pub fn shop_left(index: Int) -> Int { first_shop + index * pitch }
 
 fn Canyon.mouth(self) -> Int { shop_left(@drops.size - 1) }

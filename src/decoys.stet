@@ -16,12 +16,18 @@ pub table Decoy | sign: Str          | board: Color | pitch: Str                
 // No robbed shop uses this ink, so a decoy can't be mistaken for a letter's home.
 pub fn Decoy.paint(self) -> Paint { Paint { ink: 53, ground: @board, is_bold: true } }
 
-// Returns the decoy, if any, that comes before each theft. They're evenly spaced, and never first.
+// The thefts that have a decoy before them. They're evenly spaced, and never first.
+pub fn slots(theft_count: Size) -> List<Int> {
+  count = min((theft_count + 4) / 6, Decoy.all.size)
+  List.filled_by(count, index => (index + 1) * theft_count / (count + 1))
+}
+
+// Returns the decoy, if any, that comes before each theft.
 pub fn scatter(theft_count: Size, edit rng: random.Rng) -> List<Decoy?> {
-  chosen = rng.sample(Decoy.all, min((theft_count + 4) / 6, Decoy.all.size))
-  var slots = List<Decoy?>.filled(theft_count, none)
-  for index, decoy in chosen { slots[(index + 1) * theft_count / (chosen.size + 1)] = decoy }
-  slots
+  open = slots(theft_count)
+  var dealt = List<Decoy?>.filled(theft_count, none)
+  for index, decoy in rng.sample(Decoy.all, open.size) { dealt[open[index]] = decoy }
+  dealt
 }
 
 pub fn Decoy.pass_by(self, edit set: Stage, index: Int) {
@@ -48,9 +54,9 @@ pub fn Decoy.pass_by(self, edit set: Stage, index: Int) {
 test "a phrase of two letters or more passes a decoy, and none is met twice" {
   var rng = random.new(1)
   count = each(1..=60)
-  slots = scatter(count, edit rng)
-  met = slots.filter_map(slot => slot)
-  expect slots.size == count and slots[0] is none
+  dealt = scatter(count, edit rng)
+  met = dealt.filter_map(slot => slot)
+  expect dealt.size == count and dealt[0] is none
   expect met.is_empty() == (count == 1)
   expect Set.of(met).size == met.size
 }

@@ -49,6 +49,15 @@ pub fn Feint.play(self, edit set: Stage, index: Int, at: Int, distraction: Distr
   if set.shops[index].pose.is_looking { distract(edit set, index, distraction) }
 }
 
+// With no time for a feint, the keeper is already looking away when the flood arrives.
+pub fn catch_off_guard(edit set: Stage, index: Int) {
+  claim 0 <= index < set.shops.size and not set.shops[index].pose.is_looking
+  claim set.has_signs_of(old set.shops, 0)
+
+  set.shops[index].pose = [Pose.asleep, :hidden, :turned][index % 3]
+  set.arrive(index)
+}
+
 fn sniff_post(edit set: Stage) {
   set.caption = "It sniffs at a post. Fresh paint, somewhere up there."
   set.lift_to(6)

@@ -2,6 +2,7 @@
 import random
 import ./canvas { Paint }
 import ./canyon { Canyon }
+import ./cuts { Bit }
 import ./decoys { Decoy }
 import ./feints { Distraction, Feint }
 import ./flats
@@ -36,8 +37,8 @@ spec fn lie_in_note(letters: [Letter], wanted: Phrase, left: Int) -> Bool {
 
 spec fn Stop.is_for(self, place: Int) -> Bool { self is :rob(theft, _, _) and theft.place == place }
 
-// The same phrase and seed always give the same film.
-pub fn tell(wanted: Phrase, seed: Int) -> Film {
+// The same phrase and seed always give the same film, less the bits that are cut.
+pub fn tell(wanted: Phrase, seed: Int, cut: [Bit] = []) -> Film {
   claim terminates
 
   // The last frame has the phrase's letters, each in view at its place in the note.
@@ -45,17 +46,18 @@ pub fn tell(wanted: Phrase, seed: Int) -> Film {
     and spells(last.letters, wanted)
     and lie_in_note(last.letters, wanted, last.left)
 
+  // Every draw is made as it would be for the full show, so a cut changes nothing that it keeps.
   var rng = random.new(seed)
   thefts = heist.plan(wanted, edit rng)
-  stops = route(thefts, edit rng)
-  land = Canyon.new(stops.size, edit rng)
+  stops = route(thefts, cut, edit rng)
+  land = Canyon.new(thefts.size + decoys.slots(thefts.size).size, edit rng).ending_after(stops.size)
   shops = List.filled_by(stops.size, index => build_shop(stops[index], index, land))
   first_distraction = rng.below(Distraction.all.size)
 
   spec unrobbed = shops
   var set = Stage.new(land, shops)
   set.tally = shopping_list(wanted, [])
-  poke_nose_in(edit set)
+  if not cut.has(:opening) { poke_nose_in(edit set) }
   for index, stop in stops {
     invariant set.has_signs_of(unrobbed, index)
     invariant every place: Size {
@@ -69,8 +71,14 @@ pub fn tell(wanted: Phrase, seed: Int) -> Film {
     match stop {
       :pass(decoy) => decoy.pass_by(edit set, index)
       :rob(theft, _, feint) => {
-        distraction = Distraction.all[(index + first_distraction) % Distraction.all.size]
-        feint.play(edit set, index, theft.joke.at, distraction)
+        turn = set.letters.size
+        if cut.has(:feint(turn)) {
+          feints.catch_off_guard(edit set, index)
+        } else {
+          distraction = Distraction.all[(index + first_distraction) % Distraction.all.size]
+          feint.play(edit set, index, theft.joke.at, distraction)
+        }
+
         pinch(edit set, index, theft, wanted)
         swell(edit set, thefts.size)
         react(edit set, index, theft.joke)
@@ -83,7 +91,7 @@ pub fn tell(wanted: Phrase, seed: Int) -> Film {
   set.film()
 }
 
-fn route(thefts: [Theft], edit rng: random.Rng) -> List<Stop> {
+fn route(thefts: [Theft], cut: [Bit], edit rng: random.Rng) -> List<Stop> {
   claim every place: Size {
     result.count(stop => stop.is_for(place)) == thefts.count(theft => theft.place == place)
   }
@@ -96,7 +104,7 @@ fn route(thefts: [Theft], edit rng: random.Rng) -> List<Stop> {
   routines = feints.deal(thefts.size, edit rng)
   var stops = List<Stop>()
   for index, slot in decoys.scatter(thefts.size, edit rng) {
-    if slot is some(decoy) { stops.push(:pass(decoy)) }
+    if slot is some(decoy) and not cut.has(:decoy(index)) { stops.push(:pass(decoy)) }
     stops.push(:rob(thefts[index], paints[index], routines[index]))
   }
 

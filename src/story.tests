@@ -184,11 +184,15 @@ test "the owner of PANTS FOR SALE pauses, and then hangs out some trousers" {
   expect robbed.last()?.prop == :trousers
 }
 
-// The jokes whose punch lines the captions give, in the order that they're given.
-fn jokes_told(film: Film) -> List<Joke> {
+fn captions_of(film: Film) -> List<Text> {
   var captions = film.scenes.map(scene => scene.caption)
   captions.dedup()
-  captions.filter_map(caption => {
+  captions
+}
+
+// The jokes whose punch lines the captions give, in the order that they're given.
+fn jokes_told(film: Film) -> List<Joke> {
+  captions_of(film).filter_map(caption => {
     jokes.stock.first_where(joke => caption.starts_with("{joke.sign} is left saying "))
   })
 }
@@ -348,4 +352,24 @@ test "a full show is the same as it always was, frame for frame" {
   set_time_limit(120s)
   expect fingerprint(tell("A", 1)) == "0a1b36b1321b9d18"
   expect fingerprint(tell("HELLO WORLD", 3)) == "b2f4298b4cf628e0"
+}
+
+test "a bit that's cut takes its captions with it, and leaves the others" {
+  (bit, from, to, first) = each(
+    (Bit.opening, 0, 2, "Dry Gulch."),
+    (Bit.feint(0), 2, 7, "It sniffs at a post."),
+    (Bit.decoy(1), 9, 11, "Anything here?"),
+    (Bit.feint(1), 11, 13, "It strolls right past..."),
+  )
+
+  full = captions_of(tell("LC", 1))
+  expect full[from].starts_with(first)
+  expect captions_of(tell("LC", 1, [bit])).filter(caption => not caption.is_empty())
+    == full[..from] + full[to..]
+}
+
+test "a decoy that's cut isn't in the canyon" {
+  shops = tell("LC", 1, [:decoy(1)]).scenes.flat_map(scene => scene.shops)
+  expect Set.of(shops.map(store => store.left)).keys() == [canyon.shop_left(0), canyon.shop_left(1)]
+  expect shops.all(store => Decoy.all.all(decoy => decoy.sign != store.sign))
 }
