@@ -46,6 +46,11 @@ pub fn Shop.letter_spot(self, at: Int) -> Spot {
   Spot { x: @left + (shop_width - @sign.size) / 2 + at, y: @bank - 7 }
 }
 
+// Whether the whole board is in a picture whose first column is `left`.
+pub fn Shop.is_sign_in_view(self, left: Int) -> Bool {
+  left <= @left + 2 and @left + 2 + board_width <= left + canvas.width
+}
+
 pub fn Shop.draw(self, edit picture: Canvas) {
   @draw_front(edit picture)
   @draw_sign(edit picture)

@@ -159,6 +159,12 @@ pub fn Stage.hold_panel(edit self, frames: Int) {
   @reel.mark_panel()
 }
 
+// Holds on a sign that's in view, until it has been there for this many frames.
+pub fn Stage.hold_on_sign(edit self, index: Int, frames: Size) {
+  seen = @reel.scenes.last_items(frames).count(frame => @shops[index].is_sign_in_view(frame.left))
+  @hold(frames - seen)
+}
+
 // Films a last look at a shop's sign, and then `sign[at]` coming loose to be the phrase's `place`.
 pub fn Stage.lift_letter(edit self, index: Int, at: Int, place: Size) {
   proved require 0 <= index < @shops.size and not @shops[index].pose.is_looking
@@ -255,6 +261,19 @@ pub fn Stage.flow_to(edit self, column: Int, speed: Speed) {
     @water.lift += (@water.resting_lift() - @water.lift).sign()
     @shoot((column - @water.nose).clamp(-speed, speed))
   }
+}
+
+// Runs to a column and rears up to the signs, in one move. It stays low for as long as it can.
+pub fn Stage.pounce_at(edit self, column: Int) {
+  while @water.nose != column {
+    decreases max(column - @water.nose, @water.nose - column)
+
+    rows_to_go = flood.sign_lift - @water.lift
+    if (column - @water.nose).abs() <= 2 * rows_to_go { @water.lift += 1 }
+    @shoot((column - @water.nose).clamp(-2, 2))
+  }
+
+  @lift_to(flood.sign_lift)
 }
 
 // Flows on to a shop's first post. By then, the shop before has finished talking.

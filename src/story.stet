@@ -79,9 +79,14 @@ pub fn tell(wanted: Phrase, seed: Int, cut: [Bit] = []) -> Film {
           feint.play(edit set, index, theft.joke.at, distraction)
         }
 
-        pinch(edit set, index, theft, wanted)
-        swell(edit set, thefts.size)
-        react(edit set, index, theft.joke)
+        if cut.has(:reaction(turn)) {
+          grab(edit set, index, theft, wanted)
+          run_off(edit set, index, theft, thefts.size)
+        } else {
+          pinch(edit set, index, theft, wanted)
+          swell(edit set, thefts.size)
+          react(edit set, index, theft.joke)
+        }
       }
     }
   }
@@ -162,7 +167,7 @@ fn pinch(edit set: Stage, index: Int, theft: Theft, wanted: Phrase) {
   set.lift_letter(index, at, theft.place)
 
   set.tally = shopping_list(wanted, set.letters)
-  set.caption = "It takes the {name(set.letters[0].glyph)}, and nothing else."
+  set.caption = theft_caption(theft.joke)
   set.water.eyes = :glad
   set.lift_to(flood.sign_lift - 3)
   set.hold_panel(10)
@@ -172,6 +177,29 @@ fn pinch(edit set: Stage, index: Int, theft: Theft, wanted: Phrase) {
   set.steer(theft.place, :afloat)
   set.hold(3)
 }
+
+// A pinch with no pauses. Its caption starts early, to be up for half a second.
+fn grab(edit set: Stage, index: Int, theft: Theft, wanted: Phrase) {
+  proved require 0 <= index < set.shops.size and not set.shops[index].pose.is_looking
+  proved require not set.haul.has(theft.place) and theft.joke.at < set.shops[index].sign.size
+  claim set.haul
+    == (old set.haul).with_entry(theft.place, (old set.shops)[index].sign[theft.joke.at])
+  claim set.has_signs_of(old set.shops, index + 1)
+
+  set.hush(:sly)
+  set.pounce_at(set.shops[index].letter_spot(theft.joke.at).x)
+  set.hold_on_sign(index, 10)
+  set.caption = theft_caption(theft.joke)
+  set.lift_letter(index, theft.joke.at, theft.place)
+
+  set.tally = shopping_list(wanted, set.letters)
+  set.water.eyes = :glad
+  set.lift_to(flood.sign_lift - 4)
+  set.hold_panel(0)
+  set.lift_to(flood.sign_lift - 8)
+}
+
+fn theft_caption(joke: Joke) -> Text { "It takes the {name(joke.letter())}, and nothing else." }
 
 table name(glyph: u8) -> Text {
   '.'  => "period"
@@ -184,12 +212,18 @@ table name(glyph: u8) -> Text {
   else => "{Char(glyph)}"
 }
 
-// It's at its deepest by the last shop, but it never rises more than a row for one letter.
+// It's at its deepest by the last shop, but it never rises more than a row for one letter. Returns
+// whether it rose.
+fn rise(edit water: flood.Flood, taken: Int, letter_count: Int) -> Bool {
+  if water.depth >= 1 + ((flood.max_depth - 1) * taken).ceil_div(letter_count) { return false }
+
+  water.depth += 1
+  water.sound = "glug"
+  true
+}
+
 fn swell(edit set: Stage, letter_count: Int) {
-  due = 1 + ((flood.max_depth - 1) * set.letters.size).ceil_div(letter_count)
-  if set.water.depth < due {
-    set.water.depth += 1
-    set.water.sound = "glug"
+  if rise(edit set.water, set.letters.size, letter_count) {
     set.settle()
     set.hold(6)
   }
@@ -205,13 +239,34 @@ table pose_for(mood: Mood) -> Pose {
   :faint => :faint
 }
 
+fn close_gap(edit set: Stage, index: Int, joke: Joke) {
+  set.shops[index].sign = joke.robbed()
+  set.shops[index].speech = ""
+  set.caption = "{joke.sign} is left saying {joke.robbed()}."
+}
+
+// With no reaction to wait for, the joke is read on the move. The sign stays in view for nine
+// frames after the flood sets off, and the caption stays until the next theft.
+fn run_off(edit set: Stage, index: Int, theft: Theft, letter_count: Int) {
+  claim set.has_signs_of(old set.shops, index + 1)
+
+  close_gap(edit set, index, theft.joke)
+  _ = rise(edit set.water, set.letters.size, letter_count)
+  set.steer(theft.place, :tossed)
+  set.hold(5)
+  set.steer(theft.place, :afloat)
+  set.hold_panel(7)
+  set.hush(:glad)
+
+  // After the last theft, the next caption comes sooner.
+  if set.letters.size == letter_count { set.hold(6) }
+}
+
 fn react(edit set: Stage, index: Int, joke: Joke) {
   claim set.has_signs_of(old set.shops, index + 1)
 
-  set.shops[index].sign = joke.robbed()
-  set.shops[index].speech = ""
+  close_gap(edit set, index, joke)
   set.shops[index].pose = :reading
-  set.caption = "{joke.sign} is left saying {joke.robbed()}."
   set.hold(24)
 
   set.shops[index].pose = :watching

@@ -373,3 +373,87 @@ test "a decoy that's cut isn't in the canyon" {
   expect Set.of(shops.map(store => store.left)).keys() == [canyon.shop_left(0), canyon.shop_left(1)]
   expect shops.all(store => Decoy.all.all(decoy => decoy.sign != store.sign))
 }
+
+// Every bit that a show of this phrase could have.
+fn everything(wanted: Phrase) -> List<Bit> {
+  var bits: List<Bit> = [:opening]
+  for turn in 0..wanted.size { bits += [:feint(turn), :decoy(turn), :reaction(turn)] }
+  bits
+}
+
+// Whether the picture has the shop's whole board, from edge to edge, with this on it.
+fn shows_sign(picture: Canvas, store: Shop, sign: Str) -> Bool {
+  var board = ""
+  for x in store.left + 2..store.left + canyon.shop_width - 2 {
+    board.push_char(picture.get(x, store.bank - 7)?.glyph else '#')
+  }
+
+  board.strip_prefix("║")?.strip_suffix("║")?.trim() == sign
+}
+
+// Each joke has half a second to be set up, a second to be seen, and more for its caption.
+fn check_jokes(film: Film, told: [Joke]) {
+  scenes = film.scenes
+  var turn = 0
+  for lifted in 1..scenes.size {
+    if scenes[lifted].letters.size == turn { continue }
+
+    joke = told[turn]
+    turn += 1
+    paint = scenes[lifted].letters[0].paint
+    store = scenes[lifted].shops.first_where(store => store.paint == paint)
+      else panic("the robbed shop is in view")
+    for scene in scenes[lifted - 10..lifted] {
+      expect shows_sign(scene.draw(film.land), store, joke.sign)
+    }
+
+    for scene in scenes[lifted - 1..lifted + 2] {
+      expect eyesight.keeper_looks_away(scene.draw(film.land), store)
+    }
+
+    caption = "{joke.sign} is left saying {joke.robbed()}."
+    closed = lifted
+      + (scenes[lifted..].find_where(scene => scene.caption == caption)
+        else panic("the joke is told"))
+    for scene in scenes[closed..closed + 20] {
+      expect shows_sign(scene.draw(film.land), store, joke.robbed())
+    }
+
+    expect scenes[closed..closed + 30].all(scene => scene.caption == caption)
+    panel = scenes[closed..].first_where(scene => scene.is_panel) else panic("the note has a panel")
+    expect panel.caption == caption and shows_sign(panel.draw(film.land), store, joke.robbed())
+  }
+
+  expect turn == told.size
+}
+
+test "with everything cut, every joke can still be read, and no keeper sees a letter go" {
+  set_time_limit(120s)
+  wanted = each(samples + ["ABCDEFGHIJKLMNOPQRSTUVWXYZ0123456789.,!?'-&EEEEEEEEEEEEEEEEE"])
+  check_jokes(tell(wanted, 1, everything(wanted)), jokes_told(tell(wanted, 1)))
+}
+
+test "with everything cut, each letter can be followed from the mud back to a sign of its own" {
+  set_time_limit(120s)
+  wanted = each(samples)
+  signs = trace_to_signs(tell(wanted, 1, everything(wanted)))
+  expect signs == trace_to_signs(tell(wanted, 1))
+}
+
+test "with everything cut, nobody speaks, and the captions only tell of the thefts and the flats" {
+  film = tell("LC", 1, everything("LC"))
+  expect film.scenes.all(
+    scene => scene.shops.all(store => store.speech == "" and store.prop is none)
+  )
+  expect captions_of(film) == [
+    "",
+    "It takes the L, and nothing else.",
+    "PLANTS FOR SALE is left saying PANTS FOR SALE.",
+    "It takes the C, and nothing else.",
+    "COLD DRINKS is left saying OLD DRINKS.",
+    "That's everything on the list. It makes a run for the flats.",
+    "It spreads out...",
+    "It spreads out... and sinks away.",
+    "It left a note.",
+  ]
+}
