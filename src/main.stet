@@ -1,8 +1,10 @@
 import cli
 import io
 import terminal
-import ./phrase
+import ./editor
+import ./phrase { Phrase }
 import ./player
+import ./scene { Film }
 import ./story
 import ./timing { Speed }
 
@@ -11,14 +13,17 @@ data Options {
   words: List<Text>,   // the phrase, which is asked for if it's left out
   seed: Int?,          // play the same show each time
   speed: Speed = 100,  // as a percentage of the usual pace
+  within: Seconds?,    // cut the show to fit this time
   strip: Bool,         // print a comic strip, and don't animate
   color: Bool,         // use color even in a pipe or a file
   how_long: Bool,      // say how long the show would take, and don't play it
 }
 
 Options is cli.Cli {
-  words as "WORD", seed as "--seed N", speed as "--speed PERCENT"
+  words as "WORD", seed as "--seed N", speed as "--speed PERCENT", within as "--within SECONDS"
 }
+
+type Seconds = Int where it >= 1, "must be at least 1"
 
 fn choose_style(options: Options) -> player.Style {
   palette = terminal.palette(:output)
@@ -33,6 +38,13 @@ fn choose_style(options: Options) -> player.Style {
   }
 }
 
+fn make_film(wanted: Phrase, seed: Int, options: Options) -> Film {
+  match options.within {
+    some(seconds) => editor.fit(wanted, seed, options.speed, seconds)
+    none => story.tell(wanted, seed)
+  }
+}
+
 type Outcome = played | blank | refused
 
 fn perform(line: [u8], options: Options) -> Outcome {
@@ -43,7 +55,11 @@ fn perform(line: [u8], options: Options) -> Outcome {
 
   wanted = parsed else return :blank
   seed = options.seed else Random.below(1 << 32)
-  film = story.tell(wanted, seed)
+  film = make_film(wanted, seed, options) catch refusal {
+    io.print_error(refusal.message())
+    return :refused
+  }
+
   if options.how_long {
     seconds = timing.seconds_for(film.scenes.size, options.speed)
     Console.print("{seconds} {if seconds == 1 { "second" } else { "seconds" }} with --seed {seed}")

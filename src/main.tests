@@ -100,7 +100,8 @@ test "NO_COLOR takes the color from a terminal's show, unless it's asked for" wi
 
 test "a bad option exits with 2, and plays nothing" with scenarios {
   on_machine(() => {
-    for option in ["--speed 0", "--speed fast", "--seed x", "--loud"] {
+    bad_limits: List<Text> = ["--within 0", "--within -30", "--within 30.5", "--within 30s"]
+    for option in ["--speed 0", "--speed fast", "--seed x", "--loud"] + bad_limits {
       run = run_command("{option} hi")
       expect run.exit_code == 2 and run.stdout == ""
       expect run.stderr.starts_with("flood: ") and run.stderr.contains(option.cut(' ').0)
@@ -185,5 +186,53 @@ test "--how-long refuses and skips the lines that a show would" with scenarios {
       }
 
     expect run_command("--how-long ' '") == run_command("' '")
+  })
+}
+
+test "a full show that fits its limit plays as it does without one" with scenarios {
+  on_machine(() => {
+    expect run_command("--within 32 --seed 1 a") == run_command("--seed 1 a")
+    expect run_command("--how-long --within 129 --seed 3 hello world")
+      == CommandResult { stdout: "129 seconds with --seed 3\n" }
+  })
+}
+
+fn too_little_time(least: Int) -> CommandResult {
+  CommandResult {
+    exit_code: 1,
+    stderr: "The flood needs at least {least} seconds for that phrase.\n",
+  }
+}
+
+test "a limit that's too short is refused, with the least that would do" with scenarios {
+  on_machine(() => {
+    expect run_command("--within 49 hello world") == too_little_time(50)
+    expect run_command("--within 62 --speed 70 'Back at 5!'") == too_little_time(63)
+  })
+}
+
+test "each line gets the whole limit to itself" with scenarios {
+  on_machine(() => {
+    expect run_command("--how-long --within 32 --seed 1", input: "a\n\nhello\nA\n")
+      == CommandResult { ..too_little_time(35), stdout: "32 seconds with --seed 1\n".repeat(2) }
+  })
+}
+
+test "the animation, the strip and --how-long are all of the same cut" with scenarios {
+  on_machine(() => {
+    options = "--within 13 --speed 200 --seed 1 lc"
+    expect run_command("--how-long {options}").stdout == "12 seconds with --seed 1\n"
+
+    started = Clock.monotonic()
+    process = start_command(options, has_terminal: true)
+    expect process.wait_for_exit(1m) == 0
+    expect 11s < Clock.monotonic() - started <= 12s
+
+    for shown in [process.terminal_output(), run_command(options).stdout] {
+      expect shown.contains("OLD DRINKS.") and shown.contains("PANTS FOR SALE.")
+      expect shown.contains("doubles back") and shown.contains("It left a note.")
+      expect not shown.contains("Dry Gulch") and not shown.contains("Anything here?")
+      expect not shown.contains("shopping list") and not shown.contains("Vintage.")
+    }
   })
 }

@@ -8,6 +8,9 @@ pub const max_size = 60
 // Capitals, with one space between words.
 pub type Phrase = Text where 1 <= it.size <= max_size
 
+// Digits and marks are stolen too, so they count.
+pub fn letter_count(wanted: Phrase) -> Size { wanted.bytes.count(glyph => glyph != ' ') }
+
 pub type Refusal = not_text | unstocked(Char) | too_long(Int)
 
 pub fn Refusal.message(self) -> Text {

@@ -126,7 +126,7 @@ fn build_shop(stop: Stop, index: Int, land: Canyon) -> Shop {
 
 fn shopping_list(wanted: Phrase, taken: [Letter]) -> Text {
   var list = "Still to get: "
-  if taken.size == wanted.size - wanted.count(" ") { return list + "nothing" }
+  if taken.size == phrase.letter_count(wanted) { return list + "nothing" }
 
   for place, glyph in wanted.bytes {
     list.push_char(if taken.any(letter => letter.place == place) { '·' } else { Char(glyph) })
