@@ -16,10 +16,6 @@ fn least_seconds(letter_count: Size, speed: Speed) -> Int {
   ((20 + 3 * letter_count) * 100).ceil_div(speed)
 }
 
-fn fits(film: Film, speed: Speed, seconds: Int) -> Bool {
-  timing.seconds_for(film.scenes.size, speed) <= seconds
-}
-
 // Returns the full show if there's time for it, and otherwise a cut that had no time for one more
 // bit.
 pub fn fit(wanted: Phrase, seed: Int, speed: Speed, seconds: Int) -> Film {
@@ -28,21 +24,30 @@ pub fn fit(wanted: Phrase, seed: Int, speed: Speed, seconds: Int) -> Film {
   if seconds < least { fail TooLittleTime { least_seconds: least } }
 
   full = story.tell(wanted, seed)
-  if fits(full, speed, seconds) { return full }
+  if timing.seconds_for(full.scenes.size, speed) <= seconds { return full }
 
-  // How long a bit takes depends on what's around it, so each cut is filmed to find its length.
-  order = cuts.order(letter_count)
-  var too_few = 0, enough = order.size, film = story.tell(wanted, seed, order)
-  if not fits(film, speed, seconds) { panic("with every bit cut, a show fits its least time") }
+  // The full show is longer, so this can't overflow.
+  cut_down(wanted, seed, full.scenes.size, timing.frames_in(seconds, speed))
+}
 
+// How long a bit takes depends on what's around it, so a cut has to be filmed to find its length.
+// The viewer is waiting, so this closes in by estimates, which takes fewer films than halving does.
+fn cut_down(wanted: Phrase, seed: Int, full_size: Int, limit: Int) -> Film {
+  order = cuts.order(phrase.letter_count(wanted))
+  var enough = order.size, film = story.tell(wanted, seed, order)
+  if film.scenes.size > limit { panic("with every bit cut, a show fits its least time") }
+
+  var too_few = 0, too_long = full_size
   while enough - too_few > 1 {
-    count = (too_few + enough) / 2
+    more = ((too_long - limit) * (enough - too_few)).ceil_div(too_long - film.scenes.size)
+    count = min(too_few + more, enough - 1)
     trial = story.tell(wanted, seed, order[..count])
-    if fits(trial, speed, seconds) {
+    if trial.scenes.size <= limit {
       enough = count
       film = trial
     } else {
       too_few = count
+      too_long = trial.scenes.size
     }
   }
 

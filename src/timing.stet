@@ -18,6 +18,14 @@ pub fn seconds_for(frames: Size, speed: Speed) -> Int {
   (5 * frames).ceil_div(speed)
 }
 
+// The most frames that there's time for.
+pub fn frames_in(seconds: Size, speed: Speed) -> Int {
+  claim are_over_by(result, speed, seconds) and not are_over_by(result + 1, speed, seconds)
+
+  seconds * speed / 5
+}
+
+expect frames_in(3, 100) == 60 and frames_in(3, 1) == 0 and frames_in(2, 99) == 39
 expect frame_time(100) == 50ms and frame_time(200) == 25ms
 
 test seconds_for {
