@@ -2,6 +2,7 @@
 import codec
 import sha256
 import ./canvas { Canvas, Cell, Spot }
+import ./editor
 import ./eyesight
 
 const samples: List<Text> = ["I", "COLD PLANTS", "IT'S 9, JO!", "ZZZZZ", "QUICK, FIX A WEB & MUG?"]
@@ -268,8 +269,9 @@ fn as_read(wanted: Phrase) -> Text {
     .join(" ")
 }
 
-fn check_show(wanted: Phrase, seed: Int) {
-  film = tell(wanted, seed)
+fn check_show(wanted: Phrase, seed: Int) { check_film(tell(wanted, seed), wanted) }
+
+fn check_film(film: Film, wanted: Phrase) {
   for scene in film.scenes {
     expect scene.letters.all(letter => {
       0 <= letter.spot.x - scene.left < canvas.width and 0 <= letter.spot.y <= canyon.last_row
@@ -284,17 +286,21 @@ fn check_show(wanted: Phrase, seed: Int) {
 
 type StockIndex = Int where 0 <= it < jokes.stock.size
 
+fn phrase_of(first: StockIndex, others: [StockIndex?]) -> Phrase {
+  typed = [jokes.stock[first].letter()] + others.first_items(phrase.max_size - 1).map(slot => {
+    if slot is some(index) { jokes.stock[index].letter() } else { ' ' }
+  })
+
+  phrase.parse(typed) else panic("it isn't blank")
+}
+
 test "whatever the phrase, its letters stay in view, and its note can be read" (
   first: StockIndex,
   others: List<StockIndex?>,
   seed: Int,
 ) {
   set_time_limit(120s)
-  typed = [jokes.stock[first].letter()] + others.first_items(phrase.max_size - 1).map(slot => {
-    if slot is some(index) { jokes.stock[index].letter() } else { ' ' }
-  })
-
-  check_show(phrase.parse(typed) else panic("it isn't blank"), seed)
+  check_show(phrase_of(first, others), seed)
 }
 
 // These are on either side of each limit in the layout, which drawn phrases seldom reach.
@@ -411,10 +417,11 @@ fn check_jokes(film: Film, told: [Joke]) {
       expect eyesight.keeper_looks_away(scene.draw(film.land), store)
     }
 
+    // As the letter goes, the shop before may still have the caption, and have told the same joke.
     caption = "{joke.sign} is left saying {joke.robbed()}."
-    closed = lifted
-      + (scenes[lifted..].find_where(scene => scene.caption == caption)
-        else panic("the joke is told"))
+    wait = scenes[lifted + 1..].find_where(scene => scene.caption == caption)
+      else panic("the joke is told")
+    closed = lifted + 1 + wait
     for scene in scenes[closed..closed + 20] {
       expect shows_sign(scene.draw(film.land), store, joke.robbed())
     }
@@ -456,4 +463,68 @@ test "with everything cut, nobody speaks, and the captions only tell of the thef
     "It spreads out... and sinks away.",
     "It left a note.",
   ]
+}
+
+fn paints_taken(film: Film) -> List<Paint> {
+  film.scenes[film.scenes.size - 1].letters.map(letter => letter.paint)
+}
+
+fn frames_of_note(film: Film) -> Int { film.scenes.count(scene => scene.pool.is_gone()) }
+
+// Holds a show to every rule for cuts, when it has this percentage of the time between the least
+// that can be asked for and all that it could use.
+fn check_cut(wanted: Phrase, seed: Int, percent: Int) {
+  full = tell(wanted, seed)
+  least = 20 + 3 * wanted.replace(" ", "").size
+  seconds = least + (full.scenes.size / 20 - least) * percent / 100
+  film = editor.fit(wanted, seed, 100, seconds)
+  expect 1s * seconds - 10s <= 50ms * film.scenes.size <= 1s * seconds
+
+  check_film(film, wanted)
+  check_jokes(film, jokes_told(full))
+  expect paints_taken(film) == paints_taken(full)
+  expect frames_of_note(film) == frames_of_note(full)
+  expect film.scenes[film.scenes.size - 1].is_panel
+
+  // A kind that's cut later is whole for as long as any of an earlier kind is left.
+  (kept, all) = (bits_seen(film), bits_seen(full))
+  for kind in 1..all.size {
+    if kept[..kind].sum() > 0 { expect kept[kind] == all[kind] }
+  }
+}
+
+// Counts the bits of each kind that a viewer sees, with the kinds in the order that they're cut.
+fn bits_seen(film: Film) -> List<Int> {
+  captions = captions_of(film)
+  first_theft = captions.find_where(caption => caption.starts_with("It takes the "))
+    else panic("something is stolen")
+  feint_starts = [
+    "It sniffs", "It strolls", "It rears", "Spotted", "It browses", "This one", "It waits",
+  ]
+  reactions = film.scenes.flat_map(scene => scene.shops).filter(store => store.pose == :reading)
+  [
+    captions[first_theft..].count(caption => feint_starts.any(start => caption.starts_with(start))),
+    captions.count(caption => caption == "Anything here?"),
+    Set.of(reactions.map(store => store.left)).size,
+    captions[..first_theft].count(caption => not caption.is_empty()),
+  ]
+}
+
+type Percent = Int where 0 <= it <= 100
+
+test "whatever the phrase and the limit, the cut keeps every rule" (
+  first: StockIndex,
+  others: List<StockIndex?>,
+  seed: Int,
+  percent: Percent,
+) {
+  set_time_limit(120s)
+  check_cut(phrase_of(first, others), seed, percent)
+}
+
+test "the longest phrases keep every rule, from the least time up" {
+  set_time_limit(120s)
+  wanted =
+    each("9 ".repeat(29) + "99", "ABCDEFGHIJKLMNOPQRSTUVWXYZ0123456789.,!?'-&EEEEEEEEEEEEEEEEE")
+  check_cut(wanted, 1, each(0, 30, 55, 90))
 }

@@ -15,11 +15,11 @@ RUN = re.compile(r"\x1b\[0;38;5;(\d+;48;5;\d+)(;1)?m([^\x1b]*)")
 LETTER = re.compile(r"[!-Z]")
 
 
-def watch(phrase, seed, columns=80, rows=24):
+def watch(phrase, seed, columns=80, rows=24, speed=1000000, options=()):
     screen, program_side = pty.openpty()
     fcntl.ioctl(program_side, termios.TIOCSWINSZ, struct.pack("HHHH", rows, columns, 0, 0))
     program = subprocess.Popen(
-        [os.environ["PROGRAM"], "--seed", str(seed), "--speed", "1000000"],
+        [os.environ["PROGRAM"], "--seed", str(seed), "--speed", str(speed), *options],
         stdin=program_side, stdout=program_side, stderr=program_side,
         env={"TERM": "xterm-256color"},
     )
@@ -51,8 +51,9 @@ def painted_letters(frame):
     return found
 
 
-def follow_letters(phrase, seed):
-    frames = watch(phrase, seed).split(REWIND)
+# Returns how many frames there were.
+def follow_letters(phrase, seed, **settings):
+    frames = watch(phrase, seed, **settings).split(REWIND)
     note = painted_letters(frames[-1])
     assert "".join(glyph for glyph, *_ in note) == phrase.upper().replace(" ", "")
     loose = {paint: (glyph, x, y) for glyph, paint, x, y in note}
@@ -74,11 +75,16 @@ def follow_letters(phrase, seed):
             else:
                 loose[paint] = near[0]
     assert not loose, f"these came from no sign: {loose}"
+    return len(frames)
 
 
 def main(seed):
     follow_letters("AbcdefghijklmnopqrstuvwxyZ0123456789.,!?'-&eeeeeeeeeeeeeeeee", seed)
     follow_letters("Happy birthday to the best grandmother in the whole canyon!!", seed)
+
+    # The least time for sixty letters is 200 seconds, which is one second at this speed.
+    frames = follow_letters("9Q7GHSY!.?" * 6, seed, speed=20000, options=["--within", "1"])
+    assert 190 * 20 <= frames <= 200 * 20
 
     cramped = watch("hi", seed, rows=23)
     assert "needs a window of 80 by 24" in cramped and "It left a note." in cramped
