@@ -19,8 +19,15 @@ fn least_seconds(letter_count: Size, speed: Speed) -> Int {
 // Returns the full show if there's time for it, and otherwise a cut that had no time for one more
 // bit.
 pub fn fit(wanted: Phrase, seed: Int, speed: Speed, seconds: Int) -> Film {
-  letter_count = phrase.letter_count(wanted)
-  least = least_seconds(letter_count, speed)
+  claim terminates
+  claim fails == (seconds * speed < 100 * (20 + 3 * wanted.bytes.count(glyph => glyph != ' ')))
+  claim if succeeds { timing.are_over_by(result.scenes.size, speed, seconds) }
+  claim if succeeds { story.ends_with_note(result, wanted) }
+  claim if succeeds and timing.are_over_by(story.tell(wanted, seed).scenes.size, speed, seconds) {
+    identical(result, story.tell(wanted, seed))
+  }
+
+  least = least_seconds(phrase.letter_count(wanted), speed)
   if seconds < least { fail TooLittleTime { least_seconds: least } }
 
   full = story.tell(wanted, seed)
@@ -33,12 +40,19 @@ pub fn fit(wanted: Phrase, seed: Int, speed: Speed, seconds: Int) -> Film {
 // How long a bit takes depends on what's around it, so a cut has to be filmed to find its length.
 // The viewer is waiting, so this closes in by estimates, which takes fewer films than halving does.
 fn cut_down(wanted: Phrase, seed: Int, full_size: Int, limit: Int) -> Film {
+  proved require full_size > limit
+  claim terminates
+  claim result.scenes.size <= limit and story.ends_with_note(result, wanted)
+
   order = cuts.order(phrase.letter_count(wanted))
   var enough = order.size, film = story.tell(wanted, seed, order)
   if film.scenes.size > limit { panic("with every bit cut, a show fits its least time") }
 
   var too_few = 0, too_long = full_size
   while enough - too_few > 1 {
+    invariant film.scenes.size <= limit < too_long and story.ends_with_note(film, wanted)
+    decreases enough - too_few
+
     more = ((too_long - limit) * (enough - too_few)).ceil_div(too_long - film.scenes.size)
     count = min(too_few + more, enough - 1)
     trial = story.tell(wanted, seed, order[..count])

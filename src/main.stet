@@ -48,6 +48,13 @@ fn make_film(wanted: Phrase, seed: Int, options: Options) -> Film {
 type Outcome = played | blank | refused
 
 fn perform(line: [u8], options: Options) -> Outcome {
+  // A show is never longer than the time that it was given.
+  claim before player.play(shown, _) {
+    if options.within is some(limit) { timing.are_over_by(shown.scenes.size, options.speed, limit) }
+  }
+
+  claim if options.how_long { player.play never called }
+
   parsed = phrase.parse(line) catch refusal {
     io.print_error(refusal.message())
     return :refused

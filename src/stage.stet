@@ -70,6 +70,8 @@ pub fn Stage.new(take land: Canyon, take shops: List<Shop>) -> Stage {
   Stage { land, shops, water: Flood { nose: left - 6 }, focus, left, reel: Film.new(land) }
 }
 
+pub spec fn Stage.has_filmed(self) -> Bool { not @reel.scenes.is_empty() }
+
 pub fn Stage.film(take self) -> Film {
   claim match result.scenes.last() {
     some(last) => last.left == @left and are_as_filmed(@letters, last.letters)

@@ -35,16 +35,19 @@ spec fn lie_in_note(letters: [Letter], wanted: Phrase, left: Int) -> Bool {
   }
 }
 
+// The last frame has the phrase's letters, each in view at its place in the note.
+pub spec fn ends_with_note(film: Film, wanted: Phrase) -> Bool {
+  film.scenes.last() is some(last)
+    and spells(last.letters, wanted)
+    and lie_in_note(last.letters, wanted, last.left)
+}
+
 spec fn Stop.is_for(self, place: Int) -> Bool { self is :rob(theft, _, _) and theft.place == place }
 
 // The same phrase and seed always give the same film, less the bits that are cut.
 pub fn tell(wanted: Phrase, seed: Int, cut: [Bit] = []) -> Film {
   claim terminates
-
-  // The last frame has the phrase's letters, each in view at its place in the note.
-  claim result.scenes.last() is some(last)
-    and spells(last.letters, wanted)
-    and lie_in_note(last.letters, wanted, last.left)
+  claim ends_with_note(result, wanted)
 
   // Every draw is made as it would be for the full show, so a cut changes nothing that it keeps.
   var rng = random.new(seed)
@@ -289,7 +292,7 @@ fn spread_and_sink(edit set: Stage, wanted: Phrase) {
     if set.haul.has(place) { place < wanted.size }
   }
 
-  claim lie_in_note(set.letters, wanted, set.left)
+  claim lie_in_note(set.letters, wanted, set.left) and set.has_filmed()
 
   set.frame_flats()
   set.flow_to(set.land.flats() - 12, 2)
@@ -332,6 +335,7 @@ fn spread_and_sink(edit set: Stage, wanted: Phrase) {
 fn sink(edit set: Stage) {
   proved require set.is_at_rest()
   claim set.is_at_rest() and loot.have_same_courses(set.letters, old set.letters)
+  claim set.has_filmed()
 
   set.caption = "It spreads out... and sinks away."
   set.pool.is_sinking = true
