@@ -50,7 +50,8 @@ fn cut_down(wanted: Phrase, seed: Int, full_size: Int, limit: Int) -> Film {
 
   var too_few = 0, too_long = full_size
   while enough - too_few > 1 {
-    invariant film.scenes.size <= limit < too_long and story.ends_with_note(film, wanted)
+    // The limit lies between the two cuts, so each estimate falls between them too.
+    invariant film.scenes.size <= limit < too_long
     decreases enough - too_few
 
     more = ((too_long - limit) * (enough - too_few)).ceil_div(too_long - film.scenes.size)

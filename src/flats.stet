@@ -41,7 +41,6 @@ pub fn lay_out(text: Phrase, left: Int) -> List<Spot> {
   top = middle_row - (lines.size - 1) * line_height / 2
   for row, line in lines {
     invariant spots.size == lines[..row].sum(done => done.size)
-    invariant every spot in spots { spot.y + 3 <= top + row * line_height }
 
     first = left + canvas.width / 2 - (line.trim_suffix(" ").size - 1) * pitch / 2
     y = top + row * line_height

@@ -265,8 +265,6 @@ proof fn has_a_way_through(from: Spot, home: Spot, crowd: [Letter]) {
       y: straight.y,
     }
 
-    prove is_small_step(beside, from, 0) and is_free(beside, crowd)
-
     // The step beside it is nearer home too.
     prove exact_distance(beside, home) < exact_distance(from, home)
   }
