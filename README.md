@@ -26,18 +26,26 @@ Build it with `stet build`, and run it in a terminal of at least 80 by 24, with 
     tmp/main hello world                # plays one show
     tmp/main --speed 200 --seed 7 help  # twice as fast, and the same show each time
     tmp/main --strip thanks             # a comic strip, with no waiting
+    tmp/main --within 90 hi grandma     # cut to fit a minute and a half
+    tmp/main --how-long hello world     # says "129 seconds with --seed 3", or the like
     echo 'Back at 5!' | tmp/main --color > strip.txt
 
 A phrase has up to 60 characters, from A to Z, 0 to 9, spaces and `. , ! ? ' - &`. Each letter takes
 about ten seconds, and Ctrl-C stops the show. A pipe, a file or a smaller window gets the comic
 strip. A pipe or a file has no color unless you ask for it, and `NO_COLOR` turns it off in a terminal.
 
+`--within SECONDS` cuts a show that would take longer. The feints go first, then the shops that aren't
+robbed, then the keepers' reactions, and last the opening and the first shop's routine. Every sign
+keeps its joke, and the note is never hurried. You can ask for as little as 20 seconds plus 3 a letter,
+or half of that at `--speed 200`. `--how-long` plays nothing, and gives the length of the show that
+the other options would play, with its seed.
+
 The 142 jokes are in src/jokes.stet, one to a line. To add one, mark its letter with brackets, and
 add any new word to the list in src/jokes.tests.
 
 ## What's proved, and what's tested
 A show is worked out in full, as a film, before its first frame is printed. The proofs are about that
-film and its pictures, for every phrase and seed.
+film and its pictures, for every phrase and seed, and however it's cut.
 
 | Rule | Proved | Only tested |
 |-|-|-|
@@ -47,13 +55,16 @@ film and its pictures, for every phrase and seed.
 | The keeper isn't looking | In the frame before a letter comes loose, its keeper has a pose that's marked as not looking. | That those poses are drawn with faces that can't see, and are held as the letter goes. |
 | Robbed signs are real words | Nothing. | Every sign, by a list that was read through, and not by a dictionary. |
 | Any letter can be stolen | Nothing. | Every letter has at least three signs, and each character that's accepted can be stolen sixty times. The order of the jokes. |
-| The show ends | Working out the film never goes on forever, and the letters can't jam on the way to the mud. | That nothing panics. |
+| It fits the time | With `--within`, the frames of the film that's played take no more than that time at that speed. The time is refused just when it's under the least. A full show that fits is left as it is. | That every phrase fits its least time, which is checked on every call. In 15,000 tries, the barest cut always had 8 seconds to spare. That a cut ends at most ten seconds early. The number in a refusal. That the clock agrees with the frames. |
+| A cut is still funny | Nothing. | What's cut first, and how the rest is spread. How long each sign, its caption and the note stay in view. That the same signs are robbed, and each has its panel. |
+| A full show hasn't changed | Nothing. | Two shows are held to a digest of their frames, from before there were cuts. |
+| The show ends | Working out the film, or a cut of it, never goes on forever, and the letters can't jam on the way to the mud. | That nothing panics. |
 
-Printing the pictures is only tested, as are the options, `NO_COLOR`, the exit codes and a window that
-changes size. One script follows every letter of the longest phrases through what the built program
-prints on a real terminal.
+Printing the pictures is only tested, as are the options, what `--how-long` prints, `NO_COLOR`, the
+exit codes and a window that changes size. One script follows every letter of the longest phrases
+through what the built program prints on a real terminal, and another times the longest show there.
 
-Checked at run time: indexes, ranges and sums, that a phrase's letters have signs in stock, and that
-a robbed sign isn't above or below the picture. If one of those failed while the film was being worked
-out, the program would panic before the show began. The proofs say nothing of such a run, and take it
-that working out a position doesn't overflow.
+Checked at run time: indexes, ranges and sums, that a phrase's letters have signs in stock, that a
+robbed sign isn't above or below the picture, and that the barest cut fits the time. If one of those
+failed while the film was being worked out, the program would panic before the show began. The proofs
+say nothing of such a run, and take it that working out a position doesn't overflow.
