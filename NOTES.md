@@ -1,7 +1,9 @@
 # Notes
 
 ## Open questions about the spec
-None.
+- Should `--within` count the time that `--linger` adds? The ticket for `--linger` doesn't say. It does
+  count, since that keeps both rule 7 and rule 10. So `--within 90 --linger 30` cuts the rest of the
+  show to a minute, and refuses a phrase that needs more.
 
 ## Rules that must always hold
 1. The note in the mud says my phrase.
@@ -10,10 +12,13 @@ None.
 4. Every robbed sign still reads as real words.
 5. Any letter can be stolen, as often as my phrase needs it.
 6. No letter is taken while its shopkeeper is looking.
-7. A show is never longer than the time that I gave it.
+7. A show, with any lingering, is never longer than the time that I gave it.
 8. However short the cut, rules 1 to 6 hold, and the finished note stays as long as in the full show.
 9. Without `--within`, a phrase and a seed give the show that they gave before there was such an
    option, frame for frame.
+10. The finished note stays on the screen for all of the extra time that I asked for.
+11. Without `--linger`, or with `--linger 0`, every show is the same as before there was such an
+    option, frame for frame.
 
 ## Other rules
 - A phrase has at most 60 characters. One with anything but A to Z, digits, spaces and
@@ -29,7 +34,8 @@ None.
 - Lettering has a contrast of at least 3 to 1 with its board.
 - In a full show, the first shop gets the whole routine: a sniff at the post, a double back and a wait.
 - In a full show, a phrase of two letters or more passes at least one shop that isn't robbed.
-- The finished note stays for two to five seconds, by its length, before the next show or question.
+- The finished note stays for two to five seconds, by its length, and then for any `--linger`, before
+  the next show or question.
 - On a terminal, each frame is printed as whole lines over the last one.
 - A window that's too small, even for a moment, gets the rest of the show at once as a comic strip.
 - Typing during a show is echoed, and kept as the next phrase.
@@ -40,12 +46,12 @@ None.
 - Color always uses the palette of 256, even if the terminal only says that it has 16.
 
 ### Time
-- A show's length is the time that its frames take at the given `--speed`, with the wait on the note.
-  On a terminal that keeps up, the clock agrees to within a second. After a stall, such as Ctrl-Z, the
-  show goes on at its usual pace, and doesn't race to catch up.
+- A show's length is the time that its frames take at the given `--speed`, with the wait on the note,
+  plus any `--linger`. On a terminal that keeps up, the clock agrees to within a second. After a stall,
+  such as Ctrl-Z, the show goes on at its usual pace, and doesn't race to catch up.
 - `--within` takes a whole number of seconds, at least 1. The least for a phrase is 20, plus 3 for each
-  character but a space, times 100 over the speed, rounded up. From there up, every phrase and seed
-  fits. Below it, the phrase is refused, and the message gives the least.
+  character but a space, times 100 over the speed, rounded up, plus any `--linger`. From there up,
+  every phrase and seed fits. Below it, the phrase is refused, and the message gives the least.
 - A full show that fits isn't cut. At the usual speed, a cut one ends at most ten seconds early.
 - Each kind of thing is only cut once the kind before is all gone, and what's left of a kind is spread
   along the whole canyon:
@@ -61,3 +67,13 @@ None.
 - `--how-long` plays nothing, and prints a line for each phrase, such as `129 seconds with --seed 3`.
   That's the animation's length, rounded up, even in a pipe or with `--strip`. Without `--seed`, it
   picks a seed and names it. Refusals, blank lines and exit codes are as for a show.
+
+### Lingering
+- `--linger` takes a whole number of seconds, from 0 to 3600. They're seconds on the clock, whatever the
+  `--speed`, and are never shortened to fit a limit or to make up for a show that ran late.
+- Every animated show lingers, even the last, with both lines of its caption. A blank line or a refused
+  phrase adds no wait, and Ctrl-C stops it at once.
+- A comic strip never waits, and gets no extra panel. That includes a show that a small window turned
+  into one. With `--within`, the strip is still of the cut that leaves time to linger.
+- A lingering note is printed again each second, so that typing can't scroll it away. If the window
+  gets too small by then, the wait goes on, and nothing is printed until it's big enough again.
