@@ -2,10 +2,12 @@
 import tasks
 import ./canvas
 import ./scene { Film }
+import ./timing { Linger }
 
 pub data Style {
   is_colored: Bool,
   frame_time: Duration?,  // none for a comic strip
+  linger: Linger = 0,
 }
 
 // A terminal that doesn't know its size is taken to be the usual one.
@@ -23,15 +25,11 @@ const longest_lag = 250ms
 // Prints each frame over the one before. Without a frame time, or while the window is too small for
 // that, it prints just the main frames, one below another, and doesn't wait.
 pub fn play(film: Film, style: Style) {
-  // Every sleep runs a little over, so frames keep to a timetable, where that doesn't add up.
   var is_over_last_frame = false, due = Clock.monotonic()
   for frame in film.scenes {
     if style.frame_time is some(frame_time) and fits_terminal() {
-      started = Clock.monotonic()
-      due = (if started - due > longest_lag { started } else { due }) + frame_time
-      rewind = if is_over_last_frame { "\r\u{1b}[{canvas.height}A" } else { "" }
-      lines = lines_of(frame.draw(film.land), style).map(line => line + "\u{1b}[K")
-      Console.print(rewind + lines.join("\n"))
+      due = next_due(due, frame_time)
+      print_frame(frame.draw(film.land), style, is_over_last_frame)
       is_over_last_frame = true
       if tasks.sleep(max(due - Clock.monotonic(), 0s)) is not :woke { return }
     } else if frame.is_panel {
@@ -39,6 +37,34 @@ pub fn play(film: Film, style: Style) {
       is_over_last_frame = false
     }
   }
+
+  // A show that ended as a comic strip doesn't wait.
+  if is_over_last_frame {
+    linger_on(film.scenes[film.scenes.size - 1].draw(film.land), style)
+  }
+}
+
+// Keeps the last frame up. It's printed again each second, since whatever is typed scrolls it away.
+fn linger_on(note: canvas.Canvas, style: Style) {
+  // The timetable starts afresh, so that a show that ran late takes no time from its note.
+  var due = Clock.monotonic()
+  for _ in 0..style.linger {
+    due = next_due(due, 1s)
+    if fits_terminal() { print_frame(note, style, is_over_last_frame: true) }
+    if tasks.sleep(max(due - Clock.monotonic(), 0s)) is not :woke { return }
+  }
+}
+
+// Every sleep runs a little over, so frames keep to a timetable, where that doesn't add up.
+fn next_due(due: MonotonicTime, frame_time: Duration) -> MonotonicTime {
+  started = Clock.monotonic()
+  (if started - due > longest_lag { started } else { due }) + frame_time
+}
+
+fn print_frame(picture: canvas.Canvas, style: Style, is_over_last_frame: Bool) {
+  rewind = if is_over_last_frame { "\r\u{1b}[{canvas.height}A" } else { "" }
+  lines = lines_of(picture, style).map(line => line + "\u{1b}[K")
+  Console.print(rewind + lines.join("\n"))
 }
 
 fn lines_of(picture: canvas.Canvas, style: Style) -> List<Text> {

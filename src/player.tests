@@ -20,9 +20,9 @@ fn nine_frames() -> Film {
 
 // Plays in a window that has each size for one frame. Returns the frames that were printed, with
 // a ^ before each that was printed over the last.
-fn frames_shown(sizes: [(Int, Int)]) -> Text {
+fn frames_shown(sizes: [(Int, Int)], style: Style = animated) -> Text {
   for (columns, rows) in sizes { Terminal.size.answer_next(:ok(columns, rows)) }
-  play(nine_frames(), animated)
+  play(nine_frames(), style)
 
   var shown = List<Text>()
   for line in Console.out.utf8_lossy().split('\n') {
@@ -55,4 +55,36 @@ test "a short hitch is made up, but a show that was stopped goes on at its usual
   Clock.monotonic.answer_next(started - hitch)
   play(nine_frames(), animated)
   expect length <= Clock.monotonic() - started < length + 5ms
+}
+
+const lingering = Style { ..animated, linger: 3 }
+const roomy = (80, 24)
+const cramped = (79, 24)
+
+test "the last frame lingers, and is printed again each second" {
+  started = Clock.monotonic()
+  expect frames_shown([], lingering) == "0 ^1 ^2 ^3 ^4 ^5 ^6 ^7 ^8 ^8 ^8 ^8"
+  expect 3450ms <= Clock.monotonic() - started < 3455ms
+}
+
+test "a show that ends behind its timetable still lingers for the whole time" {
+  film = nine_frames()
+  started = Clock.monotonic()
+  Clock.monotonic.answer_next(started - 200ms)
+  play(film, Style { ..lingering, frame_time: 1us })
+  expect 3s <= Clock.monotonic() - started < 3005ms
+}
+
+test "a window that's too small while the note lingers doesn't end the wait" {
+  started = Clock.monotonic()
+  expect frames_shown(List.filled(9, roomy) + [cramped, cramped], lingering)
+    == "0 ^1 ^2 ^3 ^4 ^5 ^6 ^7 ^8 ^8"
+
+  expect 3450ms <= Clock.monotonic() - started < 3455ms
+}
+
+test "a show that ends as a comic strip doesn't linger" {
+  started = Clock.monotonic()
+  expect frames_shown([roomy] + List.filled(8, cramped), lingering) == "0 3 6"
+  expect 50ms <= Clock.monotonic() - started < 55ms
 }

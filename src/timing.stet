@@ -3,6 +3,9 @@
 // A percentage of the usual pace, which is twenty frames a second.
 pub type Speed = Int where it >= 1, "must be at least 1"
 
+// The extra seconds that the finished note stays up. No speed changes them.
+pub type Linger = Int where 0 <= it <= 3600, "must be from 0 to 3600"
+
 pub fn frame_time(speed: Speed) -> Duration { 5s / speed }
 
 // Whether this many frames are over within this many seconds.
