@@ -3,7 +3,7 @@ import ./cuts
 import ./phrase { Phrase }
 import ./scene { Film }
 import ./story
-import ./timing { Speed }
+import ./timing { Linger, Speed }
 
 pub data TooLittleTime { least_seconds: Int }
 
@@ -17,19 +17,25 @@ fn least_seconds(letter_count: Size, speed: Speed) -> Int {
 }
 
 // Returns the full show if there's time for it, and otherwise a cut that had no time for one more
-// bit.
-pub fn fit(wanted: Phrase, seed: Int, speed: Speed, seconds: Int) -> Film {
+// bit. The lingering is never cut, so the film only gets the time that it leaves.
+pub fn fit(wanted: Phrase, seed: Int, speed: Speed, limit: Int, linger: Linger = 0) -> Film {
   claim terminates
-  claim fails == (seconds * speed < 100 * (20 + 3 * wanted.bytes.count(glyph => glyph != ' ')))
-  claim if succeeds { timing.are_over_by(result.scenes.size, speed, seconds) }
+  claim fails
+    == ((limit - linger) * speed < 100 * (20 + 3 * wanted.bytes.count(glyph => glyph != ' ')))
+  claim if succeeds {
+    timing.are_over_by(result.scenes.size, speed, limit - linger)
+  }
+
   claim if succeeds { story.ends_with_note(result, wanted) }
-  claim if succeeds and timing.are_over_by(story.tell(wanted, seed).scenes.size, speed, seconds) {
+  claim if succeeds
+      and timing.are_over_by(story.tell(wanted, seed).scenes.size, speed, limit - linger) {
     identical(result, story.tell(wanted, seed))
   }
 
-  least = least_seconds(phrase.letter_count(wanted), speed)
-  if seconds < least { fail TooLittleTime { least_seconds: least } }
+  least = least_seconds(phrase.letter_count(wanted), speed) + linger
+  if limit < least { fail TooLittleTime { least_seconds: least } }
 
+  seconds = limit - linger
   full = story.tell(wanted, seed)
   if timing.seconds_for(full.scenes.size, speed) <= seconds { return full }
 

@@ -21,6 +21,20 @@ test "a full show that fits isn't cut, and one that's a moment too long is" {
   expect length(fit("HELLO WORLD", 3, 100, 128)) <= 128s
 }
 
+test "lingering adds its seconds to the least time, whatever the speed" {
+  (speed, linger, least) = each((100, 30, 80), (200, 30, 55), (70, 3600, 3672))
+  expect fit("HELLO WORLD", 3, speed, each(1, linger, least - 1), linger) fails TooLittleTime {
+    least_seconds: least,
+  }
+
+  expect fit("HELLO WORLD", 3, speed, least, linger).scenes.size * 5 <= (least - linger) * speed
+}
+
+test "a show is cut just when it has no time to linger, and by no more than it has to be" {
+  expect length(fit("HELLO WORLD", 3, 100, 159, linger: 30)) == 128.25s
+  expect 118s <= length(fit("HELLO WORLD", 3, 100, 158, linger: 30)) <= 128s
+}
+
 test "at every limit, a cut fits and ends at most ten seconds early" {
   set_time_limit(120s)
   wanted = each("I", "HI", "JO, 9!")
