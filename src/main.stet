@@ -6,7 +6,7 @@ import ./phrase { Phrase }
 import ./player
 import ./scene { Film }
 import ./story
-import ./timing { Speed }
+import ./timing { Linger, Speed }
 
 // A flash flood steals the letters of your phrase from a canyon of shop signs.
 data Options {
@@ -14,13 +14,18 @@ data Options {
   seed: Int?,          // play the same show each time
   speed: Speed = 100,  // as a percentage of the usual pace
   within: Seconds?,    // cut the show to fit this time
+  linger: Linger = 0,  // leave the note up this much longer, up to 3600
   strip: Bool,         // print a comic strip, and don't animate
   color: Bool,         // use color even in a pipe or a file
   how_long: Bool,      // say how long the show would take, and don't play it
 }
 
 Options is cli.Cli {
-  words as "WORD", seed as "--seed N", speed as "--speed PERCENT", within as "--within SECONDS"
+  words as "WORD",
+  seed as "--seed N",
+  speed as "--speed PERCENT",
+  within as "--within SECONDS",
+  linger as "--linger SECONDS"
 }
 
 type Seconds = Int where it >= 1, "must be at least 1"
@@ -35,12 +40,13 @@ fn choose_style(options: Options) -> player.Style {
   player.Style {
     is_colored: options.color or palette is not :plain | :no_color,
     frame_time: if is_animated { timing.frame_time(options.speed) } else { none },
+    linger: options.linger,
   }
 }
 
 fn make_film(wanted: Phrase, seed: Int, options: Options) -> Film {
   match options.within {
-    some(seconds) => editor.fit(wanted, seed, options.speed, seconds)
+    some(seconds) => editor.fit(wanted, seed, options.speed, seconds, options.linger)
     none => story.tell(wanted, seed)
   }
 }
@@ -48,10 +54,15 @@ fn make_film(wanted: Phrase, seed: Int, options: Options) -> Film {
 type Outcome = played | blank | refused
 
 fn perform(line: [u8], options: Options) -> Outcome {
-  // A show is never longer than the time that it was given.
-  claim before player.play(shown, _) {
-    if options.within is some(limit) { timing.are_over_by(shown.scenes.size, options.speed, limit) }
+  // A show, with its lingering, is never longer than the time that it was given.
+  claim before player.play(shown, style) {
+    if options.within is some(limit) {
+      timing.are_over_by(shown.scenes.size, options.speed, limit - style.linger)
+    }
   }
+
+  // The lingering is never shortened to fit.
+  claim before player.play(_, style) { style.linger == options.linger }
 
   claim if options.how_long { player.play never called }
 
@@ -68,7 +79,7 @@ fn perform(line: [u8], options: Options) -> Outcome {
   }
 
   if options.how_long {
-    seconds = timing.seconds_for(film.scenes.size, options.speed)
+    seconds = timing.seconds_for(film.scenes.size, options.speed) + options.linger
     Console.print("{seconds} {if seconds == 1 { "second" } else { "seconds" }} with --seed {seed}")
   } else {
     player.play(film, choose_style(options))

@@ -101,7 +101,8 @@ test "NO_COLOR takes the color from a terminal's show, unless it's asked for" wi
 test "a bad option exits with 2, and plays nothing" with scenarios {
   on_machine(() => {
     bad_limits: List<Text> = ["--within 0", "--within -30", "--within 30.5", "--within 30s"]
-    for option in ["--speed 0", "--speed fast", "--seed x", "--loud"] + bad_limits {
+    bad_waits: List<Text> = ["--linger 3601", "--linger 2.5", "--linger -1", "--linger 30s"]
+    for option in ["--speed 0", "--speed fast", "--seed x", "--loud"] + bad_limits + bad_waits {
       run = run_command("{option} hi")
       expect run.exit_code == 2 and run.stdout == ""
       expect run.stderr.starts_with("flood: ") and run.stderr.contains(option.cut(' ').0)
@@ -234,5 +235,104 @@ test "the animation, the strip and --how-long are all of the same cut" with scen
       expect not shown.contains("Dry Gulch") and not shown.contains("Anything here?")
       expect not shown.contains("shopping list") and not shown.contains("Vintage.")
     }
+  })
+}
+
+test "--how-long counts the lingering in seconds on the clock, and doesn't wait" with scenarios {
+  (options, answer) = each(
+    ("--linger 30 --seed 3 hello world", "159 seconds with --seed 3"),
+    ("--linger 30 --speed 200 --seed 3 hello world", "95 seconds with --seed 3"),
+    ("--linger 0 --seed 1 a", "32 seconds with --seed 1"),
+    ("--linger 3600 --speed 1000000 --seed 1 a", "3601 seconds with --seed 1"),
+  )
+
+  on_machine(() => {
+    started = Clock.monotonic()
+    expect run_command("--how-long {options}") == CommandResult { stdout: "{answer}\n" }
+    expect Clock.monotonic() - started < 1s
+  })
+}
+
+test "--how-long counts the lingering for each line that would play" with scenarios {
+  on_machine(() => {
+    run = run_command("--how-long --linger 10 --seed 1", input: "a\n\n$5 off\nhappy birthday mum\n")
+    expect run.exit_code == 1 and run.stderr.contains("$")
+    expect run.stdout == "42 seconds with --seed 1\n203 seconds with --seed 1\n"
+  })
+}
+
+test "a comic strip doesn't linger, and gets no extra panel" with scenarios {
+  (options, has_terminal) = each(("", false), ("--strip", true))
+  on_machine(() => {
+    started = Clock.monotonic()
+    expect run_command("--linger 3600 {options} --seed 1 a", has_terminal: has_terminal)
+      == run_command("{options} --seed 1 a", has_terminal: has_terminal)
+
+    expect Clock.monotonic() - started < 1s
+  })
+}
+
+// Plays the lines on a terminal, and returns how long that took and the frames that it printed.
+fn watch(options: Str, lines: Str) -> (Duration, List<Text>) {
+  started = Clock.monotonic()
+  process = start_command("NO_COLOR=1 --seed 1 {options}", piped_input: lines, has_terminal: true)
+  expect process.wait_for_exit(2h) is not none
+  (
+    Clock.monotonic() - started,
+    process.terminal_output().split_text(rewind).map(frame => "{frame}"),
+  )
+}
+
+test "a show that doesn't linger has the same frames, and takes the same time" with scenarios {
+  on_machine(() => {
+    (usual_time, usual_frames) = watch("", "a\n")
+    (time, frames) = watch("--linger 0", "a\n")
+    expect frames == usual_frames and usual_time - 10ms < time < usual_time + 10ms
+  })
+}
+
+test "every show lingers, at any speed, and a blank or refused line doesn't" with scenarios {
+  speed = each(100, 200)
+  on_machine(() => {
+    lines = "a\n\n$5 off\nc\n"
+    extra = watch("--speed {speed} --linger 30", lines).0 - watch("--speed {speed}", lines).0
+    expect 60s - 10ms < extra < 60s + 10ms
+  })
+}
+
+test "an hour's lingering shows nothing but the finished note, and doesn't drift" with scenarios {
+  set_time_limit(120s)
+  on_machine(() => {
+    (usual_time, usual_frames) = watch("", "a\n")
+    (time, frames) = watch("--linger 3600", "a\n")
+    expect 1h - 10ms < time - usual_time < 1h + 10ms
+
+    note = usual_frames[usual_frames.size - 1].trim_end()
+    expect note.contains("It left a note.") and note.contains("1 sign robbed. Nothing left over.")
+    expect frames[usual_frames.size - 1..].all(frame => frame.trim_end() == note)
+  })
+}
+
+test "the next question waits until the note has lingered" with scenarios {
+  on_machine(() => {
+    process = start_command("NO_COLOR=1 --seed 1 --speed 1000 --linger 30", has_terminal: true)
+    process.type_text("a\n")
+    wait(33s)
+    expect process.terminal_output().count("What should the flood") == 1
+    wait(1s)
+    expect process.terminal_output().count("What should the flood") == 2
+  })
+}
+
+test "a limit counts the lingering, and cuts or refuses the show to keep both" with scenarios {
+  on_machine(() => {
+    options = "--within 55 --linger 30 --seed 1"
+    expect run_command("--how-long {options}", input: "a\nhello\n")
+      == CommandResult { ..too_little_time(65), stdout: "52 seconds with --seed 1\n" }
+
+    expect run_command("{options} a") == run_command("--within 25 --seed 1 a")
+
+    time = watch("--within 55 --linger 30", "a\n").0
+    expect time <= 55s and time - watch("--within 25", "a\n").0 > 30s - 10ms
   })
 }
