@@ -25,13 +25,20 @@ const longest_lag = 250ms
 // Prints each frame over the one before. Without a frame time, or while the window is too small for
 // that, it prints just the main frames, one below another, and doesn't wait.
 pub fn play(film: Film, style: Style) {
+  claim if style.frame_time is none { wait_until never called }
+
+  // An animation always lingers, unless it's canceled or its window was too small.
+  claim if style.frame_time is not none and film.scenes.size > 0 {
+    wait_until returned false or fits_terminal returned false or linger_on(style: style) called
+  }
+
   var is_over_last_frame = false, due = Clock.monotonic()
   for frame in film.scenes {
     if style.frame_time is some(frame_time) and fits_terminal() {
       due = next_due(due, frame_time)
       print_frame(frame.draw(film.land), style, is_over_last_frame)
       is_over_last_frame = true
-      if tasks.sleep(max(due - Clock.monotonic(), 0s)) is not :woke { return }
+      if not wait_until(due) { return }
     } else if frame.is_panel {
       Console.print(lines_of(frame.draw(film.land), style).join("\n") + "\n")
       is_over_last_frame = false
@@ -46,12 +53,22 @@ pub fn play(film: Film, style: Style) {
 
 // Keeps the last frame up. It's printed again each second, since whatever is typed scrolls it away.
 fn linger_on(note: canvas.Canvas, style: Style) {
+  // Unless it's canceled, it waits until the whole of the extra time has passed.
+  claim style.linger == 0 or wait_until returned false or any wait_until(end) returned true {
+    Clock.monotonic.calls[0].result is some(started) and end >= started + 1s * style.linger
+  }
+
   // The timetable starts afresh, so that a show that ran late takes no time from its note.
   var due = Clock.monotonic()
-  for _ in 0..style.linger {
+  spec started = due
+  for second in 0..style.linger {
+    invariant Clock.monotonic.calls.size > 0 and Clock.monotonic.calls[0].result == started
+    invariant due >= started + 1s * second
+    invariant second == 0 or wait_until(due) returned true
+
     due = next_due(due, 1s)
     if fits_terminal() { print_frame(note, style, is_over_last_frame: true) }
-    if tasks.sleep(max(due - Clock.monotonic(), 0s)) is not :woke { return }
+    if not wait_until(due) { return }
   }
 }
 
@@ -60,6 +77,9 @@ fn next_due(due: MonotonicTime, frame_time: Duration) -> MonotonicTime {
   started = Clock.monotonic()
   (if started - due > longest_lag { started } else { due }) + frame_time
 }
+
+// Returns false if the wait was canceled.
+fn wait_until(due: MonotonicTime) -> Bool { tasks.sleep(max(due - Clock.monotonic(), 0s)) is :woke }
 
 fn print_frame(picture: canvas.Canvas, style: Style, is_over_last_frame: Bool) {
   rewind = if is_over_last_frame { "\r\u{1b}[{canvas.height}A" } else { "" }
