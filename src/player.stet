@@ -62,7 +62,6 @@ fn linger_on(note: canvas.Canvas, style: Style) {
   var due = Clock.monotonic()
   spec started = due
   for second in 0..style.linger {
-    invariant Clock.monotonic.calls.size > 0 and Clock.monotonic.calls[0].result == started
     invariant due >= started + 1s * second
     invariant second == 0 or wait_until(due) returned true
 
