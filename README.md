@@ -27,6 +27,7 @@ Build it with `stet build`, and run it in a terminal of at least 80 by 24, with 
     tmp/main --speed 200 --seed 7 help  # twice as fast, and the same show each time
     tmp/main --strip thanks             # a comic strip, with no waiting
     tmp/main --within 90 hi grandma     # cut to fit a minute and a half
+    tmp/main --linger 30 hi grandma     # leaves the note up for thirty seconds more
     tmp/main --how-long hello world     # says "129 seconds with --seed 3", or the like
     echo 'Back at 5!' | tmp/main --color > strip.txt
 
@@ -40,11 +41,20 @@ keeps its joke, and the note is never hurried. You can ask for as little as 20 s
 or half of that at `--speed 200`. `--how-long` plays nothing, and gives the length of the show that
 the other options would play, with its seed.
 
+`--linger SECONDS` leaves each finished note up for that much longer, up to an hour. For a party, put
+one greeting on each line of a file, and give everyone a minute to take a photo:
+
+    tmp/main --linger 60 < greetings.txt
+
+Those are seconds on the clock, whatever the `--speed`, and a comic strip never waits. `--how-long`
+counts them, and so does `--within`: with `--within 90 --linger 30`, the rest of the show is cut to a
+minute, and a phrase that needs more is refused.
+
 The 142 jokes are in src/jokes.stet, one to a line. To add one, mark its letter with brackets, and
 add any new word to the list in src/jokes.tests.
 
 ## What's proved, and what's tested
-A show is worked out in full, as a film, before its first frame is printed. The proofs are about that
+A show is worked out in full, as a film, before its first frame is printed. Most proofs are about that
 film and its pictures, for every phrase and seed, and however it's cut.
 
 | Rule | Proved | Only tested |
@@ -55,14 +65,16 @@ film and its pictures, for every phrase and seed, and however it's cut.
 | The keeper isn't looking | In the frame before a letter comes loose, its keeper has a pose that's marked as not looking. | That those poses are drawn with faces that can't see, and are held as the letter goes. |
 | Robbed signs are real words | Nothing. | Every sign, by a list that was read through, and not by a dictionary. |
 | Any letter can be stolen | Nothing. | Every letter has at least three signs, and each character that's accepted can be stolen sixty times. The order of the jokes. |
-| It fits the time | With `--within`, the frames of the film that's played take no more than that time at that speed. The time is refused just when it's under the least. A full show that fits is left as it is. | That every phrase fits its least time, which is checked on every call. In 15,000 tries, the barest cut always had 8 seconds to spare. That a cut ends at most ten seconds early. The number in a refusal. That the clock agrees with the frames. |
+| It fits the time | With `--within`, the frames of the film that's played take no more than that time at that speed, less any `--linger`. The time is refused just when it's under the least. A full show that fits is left as it is. | That every phrase fits its least time, which is checked on every call. In 15,000 tries, the barest cut always had 8 seconds to spare. That a cut ends at most ten seconds early. The number in a refusal. That the clock agrees with the frames. |
+| The note lingers | The player gets the `--linger` that was asked for. Once an animation has played through in a window that's big enough, the player sets itself a deadline at least that much later, and waits for it. A comic strip never waits. | That a wait lasts until its deadline, and little longer. That the note and its captions stay on the screen meanwhile, and come back after typing. Ctrl-C. That `--linger 0` adds no frame and no time. |
 | A cut is still funny | Nothing. | What's cut first, and how the rest is spread. How long each sign, its caption and the note stay in view. That the same signs are robbed, and each has its panel. |
 | A full show hasn't changed | Nothing. | Two shows are held to a digest of their frames, from before there were cuts. |
 | The show ends | Working out the film, or a cut of it, never goes on forever, and the letters can't jam on the way to the mud. | That nothing panics. |
 
 Printing the pictures is only tested, as are the options, what `--how-long` prints, `NO_COLOR`, the
 exit codes and a window that changes size. One script follows every letter of the longest phrases
-through what the built program prints on a real terminal, and another times the longest show there.
+through what the built program prints on a real terminal, another times the longest show there, and a
+third types at a lingering note.
 
 Checked at run time: indexes, ranges and sums, that a phrase's letters have signs in stock, that a
 robbed sign isn't above or below the picture, and that the barest cut fits the time. If one of those
