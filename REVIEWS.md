@@ -1,0 +1,36 @@
+# Reviews
+
+## 2027-01-06, after `--linger` was added (c304e7b)
+No bug found.
+
+### What I tried
+- Every possible cut of 13,720 random phrases, 220 of them drawn from up to 60 characters, and the rest
+  short. No letter came within six columns of either side. Every sign and joke's caption had the time
+  that NOTES.md gives it, the shortest cut had over 8 seconds to spare, and no cut ended 7 seconds early.
+- 419 random cuts from the built program, which between them told all 142 jokes. Each strip had a panel
+  for every letter's sign. In most, I also followed each letter from the mud to its sign on a terminal.
+- 225 short shows with `--linger 0` matched the program from before `--within`, frame for frame.
+- The edges of `--linger`, `--within`, `--speed` and `--seed`, alone and together, up to the largest integer.
+- Files with a byte-order mark, CR LF, no last newline, control characters, a line of 50 MB, 200 of the
+  longest phrases, and the program's own output. A full disk, closed input, and odd `TERM`s with `NO_COLOR`.
+- Typing, Ctrl-Z, Ctrl-C and resizing while a note lingered in tmux, and six shows against a real clock.
+
+### For the owner to decide
+NOTES.md allows each of these, but they could catch someone out.
+1. **A window that's too small for a moment costs the note all of its lingering.** I ran
+   `--seed 1 --speed 200 --linger 10 a`, and made the window 79 columns wide for 0.2 seconds as the
+   finished note appeared. It ended after 15 seconds, and not 26. The same resize during the extra time
+   costs nothing. In a window of 80 by 23, `--linger 60 < greetings.txt` is all over in a tenth of a
+   second. Rule 10 has no such exception. Should a terminal linger on a strip that nobody asked for?
+2. **A refused greeting drops out of the party unseen.** Put `it’s a party`, with the curly apostrophe that
+   word processors type, between two other lines of the file. In a window of 24 rows, the next show
+   scrolls the refusal away at once, and only the exit code of 1 is left to tell. `--how-long < greetings.txt`
+   finds such lines beforehand. Should `’` be taken as `'`, or a refusal stay up for a while?
+3. **The clock can run a little over `--within`.** The time to work out the show isn't counted. Sixty
+   characters with `--speed 5000 --within 10` took 10.3 seconds, and with `--speed 1000000 --within 1`
+   took 1.7. That's inside the second that NOTES.md allows, but rule 7 says "never longer".
+4. **A phrase that's typed during a show is garbled on the screen.** Each frame sends the cursor back to
+   the start of the line, so `next one`, a pause and ` please` shows as ` pleasee`. Only the echo is affected.
+5. **A keeper whose feint is cut only looks away once the flood sets off for that shop.** In
+   `--seed 2 --within 26 a.`, the second keeper watches from the edge of the first five panels. NOTES.md
+   says "looking away from the start". No letter goes while its own keeper looks.
