@@ -55,7 +55,8 @@ add any new word to the list in src/jokes.tests.
 
 ## What's proved, and what's tested
 A show is worked out in full, as a film, before its first frame is printed. Most proofs are about that
-film and its pictures, for every phrase and seed, and however it's cut.
+film and its pictures, for every phrase and seed, and however it's cut. That the film is made from
+your phrase and options, and is then printed at your speed, is only tested.
 
 | Rule | Proved | Only tested |
 |-|-|-|
@@ -65,18 +66,18 @@ film and its pictures, for every phrase and seed, and however it's cut.
 | The keeper isn't looking | In the frame before a letter comes loose, its keeper has a pose that's marked as not looking. | That those poses are drawn with faces that can't see, and are held as the letter goes. |
 | Robbed signs are real words | Nothing. | Every sign, by a list that was read through, and not by a dictionary. |
 | Any letter can be stolen | Nothing. | Every letter has at least three signs, and each character that's accepted can be stolen sixty times. The order of the jokes. |
-| It fits the time | With `--within`, the frames of the film that's played take no more than that time at that speed, less any `--linger`. The time is refused just when it's under the least. A full show that fits is left as it is. | That every phrase fits its least time, which is checked on every call. In 15,000 tries, the barest cut always had 8 seconds to spare. That a cut ends at most ten seconds early. The number in a refusal. That the clock agrees with the frames. |
-| The note lingers | The player gets the `--linger` that was asked for. Once an animation has played through in a window that's big enough, the player sets itself a deadline at least that much later, and waits for it. A comic strip never waits. | That a wait lasts until its deadline, and little longer. That the note and its captions stay on the screen meanwhile, and come back after typing. Ctrl-C. That `--linger 0` adds no frame and no time. |
+| It fits the time | The film that's played has no more frames than fit in `--within` at your speed, after any `--linger` is taken off. A limit is refused if it's under the phrase's least time, and never otherwise. A full show that fits isn't cut. | That the show takes that time on the clock, to within a second. That every phrase can be cut to its least time, which is also checked for each show that's cut. In 15,000 tries, the shortest cut always had 8 seconds to spare. That a cut ends at most ten seconds early. The number in a refusal. |
+| The note lingers | An animated show sets a timer for at least the whole of `--linger`, and waits for it, unless the show is stopped or its window is ever found too small. | That this wait comes after the last frame, and lasts that long on the clock and little longer. That the note and its captions stay on the screen meanwhile, and come back after typing. Ctrl-C. That a comic strip never waits. That `--linger 0` adds no frame and no time. |
 | A cut is still funny | Nothing. | What's cut first, and how the rest is spread. How long each sign, its caption and the note stay in view. That the same signs are robbed, and each has its panel. |
-| A full show hasn't changed | Nothing. | Two shows are held to a digest of their frames, from before there were cuts. |
+| A full show hasn't changed | Nothing. | Two shows are compared with a checksum of their frames, taken before `--within` was added. |
 | The show ends | Working out the film, or a cut of it, never goes on forever, and the letters can't jam on the way to the mud. | That nothing panics. |
 
-Printing the pictures is only tested, as are the options, what `--how-long` prints, `NO_COLOR`, the
-exit codes and a window that changes size. One script follows every letter of the longest phrases
-through what the built program prints on a real terminal, another times the longest show there, and a
-third types at a lingering note.
+Also only tested: the choice between an animation and a comic strip, a window that's too small or
+changes size, what `--how-long` prints, `NO_COLOR` and the exit codes. One script follows every letter
+of the longest phrases through what the built program prints on a real terminal, another times the
+longest show there, and a third types at a lingering note.
 
 Checked at run time: indexes, ranges and sums, that a phrase's letters have signs in stock, that a
-robbed sign isn't above or below the picture, and that the barest cut fits the time. If one of those
+robbed sign isn't above or below the picture, and that the shortest cut fits the time. If one of those
 failed while the film was being worked out, the program would panic before the show began. The proofs
-say nothing of such a run, and take it that working out a position doesn't overflow.
+say nothing of such a run, and assume that no position is too large a number to work out.
