@@ -336,3 +336,36 @@ test "a limit counts the lingering, and cuts or refuses the show to keep both" w
     expect time <= 55s and time - watch("--within 25", "a\n").0 > 30s - 10ms
   })
 }
+
+test "a window that's too small as the note appears costs it none of its lingering" with scenarios {
+  on_machine(() => {
+    process = start_command("NO_COLOR=1 --seed 1 --speed 200 --linger 10 a", has_terminal: true)
+    wait(15s)
+    expect process.terminal_output().contains("It left a note.")
+
+    process.resize(79, 24)
+    wait(200ms)
+    process.resize(80, 24)
+    expect process.wait_for_exit(9.7s) is none
+    expect process.wait_for_exit(200ms) == 0
+  })
+}
+
+test "in a window that's too small from the start, each greeting lingers" with scenarios {
+  on_machine(() => {
+    process = start_command("NO_COLOR=1 --seed 1 --linger 10", has_terminal: true)
+    process.resize(80, 23)
+    process.type_text("a\nb\nc\n")
+    process.close_input()
+    for greetings in 1..=3 {
+      wait(9.9s)
+      expect process.terminal_output().count("It left a note.") == greetings
+      expect process.terminal_output().trim_end().ends_with("Nothing left over.")
+
+      wait(100ms)
+    }
+
+    expect process.wait_for_exit(100ms) == 0
+    expect not process.terminal_output().contains(rewind)
+  })
+}
