@@ -27,9 +27,9 @@ const longest_lag = 250ms
 pub fn play(film: Film, style: Style) {
   claim if style.frame_time is none { wait_until never called }
 
-  // An animation always lingers, unless it's canceled or its window was too small.
+  // Whatever the window does, an animation lingers unless it's canceled.
   claim if style.frame_time is not none and film.scenes.size > 0 {
-    wait_until returned false or fits_terminal returned false or linger_on(style: style) called
+    wait_until returned false or linger_on(style: style) called
   }
 
   var is_over_last_frame = false, due = Clock.monotonic()

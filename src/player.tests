@@ -7,7 +7,8 @@ with Console = FakeStdout.new(), Terminal = FakeTerminal.new()
 const animated = Style { is_colored: false, frame_time: 50ms }
 const rewind = "\r\u{1b}[23A"
 
-// The start of a show, in which each frame's caption is its number, and every third is a panel.
+// The start of a show, in which each frame's caption is its number. Every third is a panel, and so
+// is the last, as a note is.
 fn nine_frames() -> Film {
   whole = story.tell("L", 1)
   var film = Film.new(whole.land)
@@ -15,6 +16,7 @@ fn nine_frames() -> Film {
     film.add(scene.Scene { ..frame, caption: "frame {index}", is_panel: index % 3 == 0 })
   }
 
+  film.mark_panel()
   film
 }
 
@@ -83,8 +85,16 @@ test "a window that's too small while the note lingers doesn't end the wait" {
   expect 3450ms <= Clock.monotonic() - started < 3455ms
 }
 
-test "a show that ends as a comic strip doesn't linger" {
+// This is enough for each of the nine frames and each second of lingering.
+type Windows = List<Bool> where it.size <= 12
+
+test "whenever the window is too small, the last frame is shown and then stays its whole time" (
+  fits: Windows,
+) {
   started = Clock.monotonic()
-  expect frames_shown([roomy] + List.filled(8, cramped), lingering) == "0 3 6"
-  expect 50ms <= Clock.monotonic() - started < 55ms
+  shown = frames_shown(fits.map(is_roomy => if is_roomy { roomy } else { cramped }), lingering)
+  expect shown.ends_with("8")
+
+  film_time = 50ms * (9 - fits.first_items(9).count(is_roomy => not is_roomy))
+  expect 3s <= Clock.monotonic() - started - film_time < 3005ms
 }
