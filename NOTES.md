@@ -1,9 +1,7 @@
 # Notes
 
 ## Open questions about the spec
-- Should `--within` count the time that `--linger` adds? The ticket for `--linger` doesn't say. It does
-  count, since that keeps both rule 7 and rule 10. So `--within 90 --linger 30` cuts the rest of the
-  show to a minute, and refuses a phrase that needs more.
+None.
 
 ## Rules that must always hold
 1. The note in the mud says my phrase.
@@ -16,7 +14,8 @@
 8. However short the cut, rules 1 to 6 hold, and the finished note stays as long as in the full show.
 9. Without `--within`, a phrase and a seed give the show that they gave before there was such an
    option, frame for frame.
-10. The finished note stays on the screen for all of the extra time that I asked for.
+10. On a terminal, whatever the window's size, the finished note stays for all of the extra time,
+    unless I asked for a strip.
 11. Without `--linger`, or with `--linger 0`, every show is the same as before there was such an
     option, frame for frame.
 
@@ -73,7 +72,10 @@
   `--speed`, and are never shortened to fit a limit or to make up for a show that ran late.
 - Every animated show lingers, even the last, with both lines of its caption. A blank line or a refused
   phrase adds no wait, and Ctrl-C stops it at once.
-- A comic strip never waits, and gets no extra panel. That includes a show that a small window turned
-  into one. With `--within`, the strip is still of the cut that leaves time to linger.
+- `--strip`, a pipe, a file and a dumb terminal never wait, and get no extra panel. With `--within`,
+  the strip is still of the cut that leaves time to linger.
+- When a small window turns a show into a strip, its last panel stays for just the `--linger`, without
+  the note's usual two to five seconds.
 - A lingering note is printed again each second, so that typing can't scroll it away. If the window
-  gets too small by then, the wait goes on, and nothing is printed until it's big enough again.
+  is too small, the wait goes on, and nothing is printed until it's big enough again. The note then
+  goes below a strip's last panel, and not over it.

@@ -46,9 +46,10 @@ one greeting on each line of a file, and give everyone a minute to take a photo:
 
     tmp/main --linger 60 < greetings.txt
 
-Those are seconds on the clock, whatever the `--speed`, and a comic strip never waits. `--how-long`
-counts them, and so does `--within`: with `--within 90 --linger 30`, the rest of the show is cut to a
-minute, and a phrase that needs more is refused.
+Those are seconds on the clock, whatever the `--speed`. `--how-long` counts them, and so does
+`--within`: with `--within 90 --linger 30`, the rest of the show is cut to a minute, and a phrase that
+needs more is refused. If a small window turns the show into a comic strip, its last panel lingers.
+`--strip`, a pipe, a file and a dumb terminal never wait.
 
 The 142 jokes are in src/jokes.stet, one to a line. To add one, mark its letter with brackets, and
 add any new word to the list in src/jokes.tests.
@@ -67,7 +68,7 @@ your phrase and options, and is then printed at your speed, is only tested.
 | Robbed signs are real words | Nothing. | Every sign, by a list that was read through, and not by a dictionary. |
 | Any letter can be stolen | Nothing. | Every letter has at least three signs, and each character that's accepted can be stolen sixty times. The order of the jokes. |
 | It fits the time | The film that's played has no more frames than fit in `--within` at your speed, after any `--linger` is taken off. A limit is refused if it's under the phrase's least time, and never otherwise. A full show that fits isn't cut. | That the show takes that time on the clock, to within a second. That every phrase can be cut to its least time, which is also checked for each show that's cut. In 15,000 tries, the shortest cut always had 8 seconds to spare. That a cut ends at most ten seconds early. The number in a refusal. |
-| The note lingers | An animated show sets a timer for at least the whole of `--linger`, and waits for it, unless the show is stopped or its window is ever found too small. | That this wait comes after the last frame, and lasts that long on the clock and little longer. That the note and its captions stay on the screen meanwhile, and come back after typing. Ctrl-C. That a comic strip never waits. That `--linger 0` adds no frame and no time. |
+| The note lingers | A show that's meant to be animated sets a timer for at least the whole of `--linger`, and waits for it unless it's stopped, even if a small window turns it into a strip. | That this wait comes after the last frame, and lasts that long on the clock and little longer. That the note and its captions stay on the screen meanwhile, and come back after typing. Ctrl-C. That `--strip`, a pipe, a file and a dumb terminal never wait. That `--linger 0` adds no frame and no time. |
 | A cut is still funny | Nothing. | What's cut first, and how the rest is spread. How long each sign, its caption and the note stay in view. That the same signs are robbed, and each has its panel. |
 | A full show hasn't changed | Nothing. | Two shows are compared with a checksum of their frames, taken before `--within` was added. |
 | The show ends | Working out the film, or a cut of it, never goes on forever, and the letters can't jam on the way to the mud. | That nothing panics. |

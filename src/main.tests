@@ -261,11 +261,12 @@ test "--how-long counts the lingering for each line that would play" with scenar
   })
 }
 
-test "a comic strip doesn't linger, and gets no extra panel" with scenarios {
-  (options, has_terminal) = each(("", false), ("--strip", true))
+test "--strip, a pipe and a dumb terminal don't linger, and get no extra panel" with scenarios {
+  (options, has_terminal) =
+    each(("", false), ("--strip", true), ("TERM=dumb", true), ("TERM=dumb NO_COLOR=1", true))
   on_machine(() => {
     started = Clock.monotonic()
-    expect run_command("--linger 3600 {options} --seed 1 a", has_terminal: has_terminal)
+    expect run_command("{options} --linger 3600 --seed 1 a", has_terminal: has_terminal)
       == run_command("{options} --seed 1 a", has_terminal: has_terminal)
 
     expect Clock.monotonic() - started < 1s

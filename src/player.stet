@@ -23,7 +23,7 @@ pub fn fits_terminal() -> Bool {
 const longest_lag = 250ms
 
 // Prints each frame over the one before. Without a frame time, or while the window is too small for
-// that, it prints just the main frames, one below another, and doesn't wait.
+// that, it prints just the main frames, one below another, with no wait between them.
 pub fn play(film: Film, style: Style) {
   claim if style.frame_time is none { wait_until never called }
 
@@ -45,28 +45,32 @@ pub fn play(film: Film, style: Style) {
     }
   }
 
-  // A show that ended as a comic strip doesn't wait.
-  if is_over_last_frame {
-    linger_on(film.scenes[film.scenes.size - 1].draw(film.land), style)
+  if style.frame_time is not none and film.scenes.last() is some(note) {
+    linger_on(note.draw(film.land), style, is_panel: not is_over_last_frame)
   }
 }
 
 // Keeps the last frame up. It's printed again each second, since whatever is typed scrolls it away.
-fn linger_on(note: canvas.Canvas, style: Style) {
+// A panel may have wrapped or scrolled, so the first of those goes below it, and not over it.
+fn linger_on(note: canvas.Canvas, style: Style, is_panel: Bool) {
   // Unless it's canceled, it waits until the whole of the extra time has passed.
   claim style.linger == 0 or wait_until returned false or any wait_until(end) returned true {
     Clock.monotonic.calls[0].result is some(started) and end >= started + 1s * style.linger
   }
 
   // The timetable starts afresh, so that a show that ran late takes no time from its note.
-  var due = Clock.monotonic()
+  var due = Clock.monotonic(), is_over_last_frame = not is_panel
   spec started = due
   for second in 0..style.linger {
     invariant due >= started + 1s * second
     invariant second == 0 or wait_until(due) returned true
 
     due = next_due(due, 1s)
-    if fits_terminal() { print_frame(note, style, is_over_last_frame: true) }
+    if fits_terminal() {
+      print_frame(note, style, is_over_last_frame)
+      is_over_last_frame = true
+    }
+
     if not wait_until(due) { return }
   }
 }

@@ -98,3 +98,8 @@ test "whenever the window is too small, the last frame is shown and then stays i
   film_time = 50ms * (9 - fits.first_items(9).count(is_roomy => not is_roomy))
   expect 3s <= Clock.monotonic() - started - film_time < 3005ms
 }
+
+test "a last panel lingers as it is, until the window has room to print the note below it" {
+  (more_cramped, shown) = each((3, "0 3 6 8"), (1, "0 3 6 8 8 ^8"))
+  expect frames_shown([roomy] + List.filled(8 + more_cramped, cramped), lingering) == shown
+}

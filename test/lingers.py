@@ -4,6 +4,7 @@ import fcntl
 import os
 import pty
 import signal
+import struct
 import subprocess
 import termios
 import time
@@ -25,8 +26,9 @@ def read(screen):
 
 # Types the keys once the note is lingering. Returns the exit code, what was printed after the keys,
 # and the seconds from the start and from the keys to the end.
-def type_at_note(linger, keys):
+def type_at_note(linger, keys, rows=24):
     screen, program_side = pty.openpty()
+    fcntl.ioctl(program_side, termios.TIOCSWINSZ, struct.pack("HHHH", rows, 80, 0, 0))
     started = time.monotonic()
     program = subprocess.Popen(
         [os.environ["PROGRAM"], "--seed", "1", "--speed", "1000000", "--linger", str(linger), "a"],
@@ -35,9 +37,9 @@ def type_at_note(linger, keys):
     )
     os.close(program_side)
 
-    # The film itself has 41 frames of this note.
+    # The film itself has 41 frames of this note, and a comic strip has one panel.
     before = b""
-    while before.count(NOTE) <= 41:
+    while before.count(NOTE) < (42 if rows >= 24 else 1):
         chunk = read(screen)
         assert chunk, "the note didn't linger"
         before += chunk
@@ -60,8 +62,12 @@ def main():
     _, was_echoed, rest = after.rpartition(b"\r\n" * 30)
     assert was_echoed and b"It left a note." in rest and NOTE in rest
 
-    code, _, _, from_keys = type_at_note(60, b"\x03")
-    assert code == -signal.SIGINT and from_keys < 0.5
+    code, _, from_start, from_keys = type_at_note(2, b"", rows=23)
+    assert code == 0 and from_start >= 2 and from_keys < 3
+
+    for rows in 24, 23:
+        code, _, _, from_keys = type_at_note(60, b"\x03", rows)
+        assert code == -signal.SIGINT and from_keys < 0.5
 
 
 if __name__ == "__main__":
