@@ -370,3 +370,21 @@ test "in a window that's too small from the start, each greeting lingers" with s
     expect not process.terminal_output().contains(rewind)
   })
 }
+
+test "a word processor's apostrophes are taken, and count as one character each" with scenarios {
+  on_machine(() => {
+    longest = "it’s mum’s and dad’s and nan’s and rex’s party at 5 o’clock!"
+    expect run_command("--how-long --seed 1 it’s a party")
+      == CommandResult { stdout: "127 seconds with --seed 1\n" }
+
+    expect run_command("--how-long --seed 1", input: "‘tis\n{longest}\n")
+      == CommandResult { stdout: "68 seconds with --seed 1\n519 seconds with --seed 1\n" }
+
+    expect run_command("--how-long --seed 1 {longest}!") == CommandResult {
+      exit_code: 1,
+      stderr: "That's 61 characters, and the flood can only carry 60.\n",
+    }
+
+    expect run_command("--linger 3600 --seed 1 ’") == run_command("--seed 1", input: "'")
+  })
+}
