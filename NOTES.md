@@ -21,8 +21,9 @@ None.
 
 ## Other rules
 - A phrase has at most 60 characters. One with anything but A to Z, digits, spaces and
-  `. , ! ? ' - &` is refused, and not respelled.
-- A phrase is put in capitals, and each run of spaces becomes one, before its length is counted.
+  `. , ! ? ' - &` is refused.
+- A phrase is put in capitals, `’` and `‘` become `'`, and each run of spaces becomes one, before it's
+  checked and its length is counted. Nothing else is respelled.
 - Letters are stolen in a shuffled order, and only sort themselves out on the flats.
 - The note's lines break between words, unless a word has more than 22 letters. That's split with no
   hyphen.

@@ -31,9 +31,10 @@ Build it with `stet build`, and run it in a terminal of at least 80 by 24, with 
     tmp/main --how-long hello world     # says "129 seconds with --seed 3", or the like
     echo 'Back at 5!' | tmp/main --color > strip.txt
 
-A phrase has up to 60 characters, from A to Z, 0 to 9, spaces and `. , ! ? ' - &`. Each letter takes
-about ten seconds, and Ctrl-C stops the show. A pipe, a file or a smaller window gets the comic
-strip. A pipe or a file has no color unless you ask for it, and `NO_COLOR` turns it off in a terminal.
+A phrase has up to 60 characters, from A to Z, 0 to 9, spaces and `. , ! ? ' - &`. A word processor's
+`’` and `‘` are taken as `'`. Each letter takes about ten seconds, and Ctrl-C stops the show. A pipe, a
+file or a smaller window gets the comic strip. A pipe or a file has no color unless you ask for it, and
+`NO_COLOR` turns it off in a terminal.
 
 `--within SECONDS` cuts a show that would take longer. The feints go first, then the shops that aren't
 robbed, then the keepers' reactions, and last the opening and the first shop's routine. Every sign

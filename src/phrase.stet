@@ -29,10 +29,10 @@ fn name(char: Char) -> Text {
 
 fn is_stocked(char: Char) -> Bool { jokes.stock.any(joke => Char(joke.letter()) == char) }
 
-// Returns none for a blank line.
+// Returns none for a blank line. A word processor's apostrophes are taken as plain ones.
 pub fn parse(line: [u8]) -> Phrase? {
   typed = line.utf8() else fail Refusal.not_text
-  text = unicode.words(typed).join(" ").upper_ascii()
+  text = unicode.words(typed).join(" ").upper_ascii().replace("‘", "'").replace("’", "'")
   if text.is_empty() { return none }
 
   for char in text.chars {
