@@ -388,3 +388,29 @@ test "a word processor's apostrophes are taken, and count as one character each"
     expect run_command("--linger 3600 --seed 1 ’") == run_command("--seed 1", input: "'")
   })
 }
+
+fn unstocked(char: Str) -> Text {
+  "No sign in the canyon has \"{char}\". The flood can get A to Z, 0 to 9 and . , ! ? ' - &\n"
+}
+
+test "a party ends by naming the greeting that was refused, after the last show" with scenarios {
+  on_machine(() => {
+    process = start_command("NO_COLOR=1 --seed 1", piped_input: "a\ncafé\nc\n", has_terminal: true)
+    expect process.wait_for_exit(2m) == 1
+    expect process.terminal_output().lines().last() == "Refused: line 2"
+  })
+}
+
+test "--how-long names the refused lines too, counting blank ones" with scenarios {
+  on_machine(() => {
+    expect run_command("--how-long --seed 1", input: "a\ncafé\n\na\n$5 off\n") == CommandResult {
+      exit_code: 1,
+      stdout: "32 seconds with --seed 1\n".repeat(2),
+      stderr: unstocked("é") + unstocked("$") + "Refused: lines 2, 5\n",
+    }
+
+    // An argument isn't a line.
+    expect run_command("--how-long --seed 1 wait…")
+      == CommandResult { exit_code: 1, stderr: unstocked("…") }
+  })
+}
