@@ -414,3 +414,39 @@ test "--how-long names the refused lines too, counting blank ones" with scenario
       == CommandResult { exit_code: 1, stderr: unstocked("…") }
   })
 }
+
+table Line  | typed: Str | is_refused: Bool {
+  greeting  | "a"        | false
+  blank     | ""         | false
+  spaces    | " \t"      | false
+  unstocked | "$5"       | true
+  too_slow  | "hello"    | true
+  too_long  | "happy birthday to the very best grandmother in the whole canyon" | true
+}
+
+type Lines = List<Line> where it.size <= 12
+
+test "whatever the lines, the run ends by naming just those that were refused" (
+  lines: Lines,
+  is_from_windows: Bool,
+  is_only_timed: Bool,
+) with scenarios {
+  set_time_limit(120s)
+  input = lines.map(line => line.typed).join(if is_from_windows { "\r\n" } else { "\n" })
+  var numbers = List<Text>()
+  for index, line in lines {
+    if line.is_refused { numbers.push("{index + 1}") }
+  }
+
+  on_machine(() => {
+    run = run_command("--within 32 --seed 1 {if is_only_timed { "--how-long" } else { "" }}", input)
+    expect run.exit_code == if numbers.is_empty() { 0 } else { 1 }
+
+    // Each refusal has a line of its own first.
+    expect run.stderr.lines()[numbers.size..].join("\n") == match numbers {
+      [] => ""
+      [number] => "Refused: line {number}"
+      else => "Refused: lines {numbers.join(", ")}"
+    }
+  })
+}
