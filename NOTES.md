@@ -18,6 +18,7 @@ None.
     unless I asked for a strip.
 11. Without `--linger`, or with `--linger 0`, every show is the same as before there was such an
     option, frame for frame.
+12. When a run ends by itself, I've been told of every refused line.
 
 ## Other rules
 - A phrase has at most 60 characters. One with anything but A to Z, digits, spaces and
@@ -42,6 +43,8 @@ None.
 - Each line of input gets its own show, with the whole of any time limit. A blank line is skipped.
 - A refused phrase gets a message on standard error, and the next line is read. The exit code is
   then 1, unless the line was typed at a terminal. It's 2 for a bad option or unreadable input.
+- The `Refused` line comes last, even after the message that the input can't be read. A phrase that's
+  given as arguments isn't a line, and gets none.
 - `--color` overrides `NO_COLOR`. A terminal whose `TERM` is `dumb` or unset is treated as a pipe.
 - Color always uses the palette of 256, even if the terminal only says that it has 16.
 

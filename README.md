@@ -52,6 +52,9 @@ Those are seconds on the clock, whatever the `--speed`. `--how-long` counts them
 needs more is refused. If a small window turns the show into a comic strip, its last panel lingers.
 `--strip`, a pipe, a file and a dumb terminal never wait.
 
+A greeting that's refused is skipped, and the run ends by naming it on standard error, as in
+`Refused: lines 2, 5`. Blank lines count. To find them before the party, add `--how-long`.
+
 The 142 jokes are in src/jokes.stet, one to a line. To add one, mark its letter with brackets, and
 add any new word to the list in src/jokes.tests.
 
@@ -75,7 +78,7 @@ your phrase and options, and is then printed at your speed, is only tested.
 | The show ends | Working out the film, or a cut of it, never goes on forever, and the letters can't jam on the way to the mud. | That nothing panics. |
 
 Also only tested: the choice between an animation and a comic strip, a window that's too small or
-changes size, what `--how-long` prints, `NO_COLOR` and the exit codes. One script follows every letter
+changes size, what `--how-long` prints, the list of refused lines, `NO_COLOR` and the exit codes. One script follows every letter
 of the longest phrases through what the built program prints on a real terminal, another times the
 longest show there, and a third types at a lingering note.
 

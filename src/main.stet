@@ -2,6 +2,7 @@ import cli
 import io
 import terminal
 import ./editor
+import ./mishaps { Mishaps }
 import ./phrase { Phrase }
 import ./player
 import ./scene { Film }
@@ -88,26 +89,28 @@ fn perform(line: [u8], options: Options) -> Outcome {
   :played
 }
 
-// Plays a show for each line. Returns false if a line was refused and nobody was there to retype
-// it.
-fn take_requests(options: Options) -> Bool {
+// Plays a show for each line. A refusal is only a mishap if nobody is there to retype the line.
+fn take_requests(options: Options, edit trouble: Mishaps) {
   is_asking = Terminal.is_terminal(:input)
-  var input = io.stdin(), is_all_well = true
+  var input = io.stdin(), line_number = 0
   loop {
     if is_asking {
       io.print_error("What should the flood spell? Type a short phrase, or Ctrl-D to leave.")
     }
 
-    line = input.read_line() else return is_all_well
-    if perform(line, options) is :refused and not is_asking { is_all_well = false }
+    line = input.read_line() else return
+    line_number += 1
+    if perform(line, options) is :refused and not is_asking {
+      trouble.refused_lines.push(line_number)
+    }
   }
 }
 
-fn main() -> u8 {
-  options = cli.read<Options>("flood") catch e { return cli.report(e) }
+// Returns the exit code.
+fn put_on_shows(options: Options, edit trouble: Mishaps) -> u8 {
   if options.words.is_empty() {
-    is_all_well = take_requests(options) catch e { return io.report(2, "flood: {e}") }
-    return if is_all_well { 0 } else { 1 }
+    take_requests(options, edit trouble) catch e { return io.report(2, "flood: {e}") }
+    return if trouble.refused_lines.is_empty() { 0 } else { 1 }
   }
 
   match perform(options.words.join(" "), options) {
@@ -115,4 +118,12 @@ fn main() -> u8 {
     :blank => io.report(1, "There's nothing there to spell.")
     :refused => 1
   }
+}
+
+fn main() -> u8 {
+  options = cli.read<Options>("flood") catch e { return cli.report(e) }
+  var trouble = Mishaps {}
+  exit_code = put_on_shows(options, edit trouble)
+  trouble.tell()
+  exit_code
 }

@@ -26,7 +26,7 @@ test "each line gets a show, and a refused one doesn't stop the rest" with scena
   on_machine(() => {
     run = run_command("", input: "a\n\n{"b".repeat(61)}\nc\n")
     expect run.exit_code == 1
-    expect run.stderr == "That's 61 characters, and the flood can only carry 60.\n"
+    expect run.stderr == "That's 61 characters, and the flood can only carry 60.\nRefused: line 3\n"
     expect run.stdout.count("It left a note.") == 2
   })
 }
@@ -115,7 +115,7 @@ test "a blank argument, or a line that isn't text, exits with 1" with scenarios 
     expect run_command("' '")
       == CommandResult { exit_code: 1, stderr: "There's nothing there to spell.\n" }
     expect run_command("", input: [0xff, '\n'])
-      == CommandResult { exit_code: 1, stderr: "That isn't UTF-8 text.\n" }
+      == CommandResult { exit_code: 1, stderr: "That isn't UTF-8 text.\nRefused: line 1\n" }
   })
 }
 
@@ -126,6 +126,7 @@ test "a refusal at a terminal doesn't spoil the exit code" with scenarios {
     process.close_input()
     expect process.wait_for_exit(1s) == 0
     expect process.terminal_output().contains("No sign in the canyon")
+    expect not process.terminal_output().contains("Refused")
   })
 }
 
@@ -183,7 +184,7 @@ test "--how-long refuses and skips the lines that a show would" with scenarios {
       == CommandResult {
         exit_code: 1,
         stdout: "32 seconds with --seed 1\n".repeat(2),
-        stderr: "That's 61 characters, and the flood can only carry 60.\n",
+        stderr: "That's 61 characters, and the flood can only carry 60.\nRefused: line 3\n",
       }
 
     expect run_command("--how-long ' '") == run_command("' '")
@@ -215,7 +216,11 @@ test "a limit that's too short is refused, with the least that would do" with sc
 test "each line gets the whole limit to itself" with scenarios {
   on_machine(() => {
     expect run_command("--how-long --within 32 --seed 1", input: "a\n\nhello\nA\n")
-      == CommandResult { ..too_little_time(35), stdout: "32 seconds with --seed 1\n".repeat(2) }
+      == CommandResult {
+        exit_code: 1,
+        stdout: "32 seconds with --seed 1\n".repeat(2),
+        stderr: too_little_time(35).stderr + "Refused: line 3\n",
+      }
   })
 }
 
@@ -328,8 +333,11 @@ test "the next question waits until the note has lingered" with scenarios {
 test "a limit counts the lingering, and cuts or refuses the show to keep both" with scenarios {
   on_machine(() => {
     options = "--within 55 --linger 30 --seed 1"
-    expect run_command("--how-long {options}", input: "a\nhello\n")
-      == CommandResult { ..too_little_time(65), stdout: "52 seconds with --seed 1\n" }
+    expect run_command("--how-long {options}", input: "a\nhello\n") == CommandResult {
+      exit_code: 1,
+      stdout: "52 seconds with --seed 1\n",
+      stderr: too_little_time(65).stderr + "Refused: line 2\n",
+    }
 
     expect run_command("{options} a") == run_command("--within 25 --seed 1 a")
 
