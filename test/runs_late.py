@@ -1,5 +1,6 @@
 #!/usr/bin/env python3
 # Holds a show up with a slow reader, and compares what it says of that with a real clock.
+import fcntl
 import os
 import pty
 import re
@@ -38,5 +39,19 @@ def slow_terminal():
     check_report(program, started, 3)
 
 
+# The strip is more than the pipe holds, but so short that the program could buffer it all.
+def stalled_pipe():
+    reader, writer = os.pipe()
+    fcntl.fcntl(writer, fcntl.F_SETPIPE_SZ, 4096)
+    started = time.monotonic()
+    program = start(["--speed", "2300", "--within", "1", "a"], writer)
+    os.close(writer)
+    time.sleep(3.5)
+    with open(reader, "rb") as strip:
+        assert b"It left a note." in strip.read()
+    check_report(program, started, 1)
+
+
 if __name__ == "__main__":
     slow_terminal()
+    stalled_pipe()
