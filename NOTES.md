@@ -10,7 +10,8 @@ None.
 4. Every robbed sign still reads as real words.
 5. Any letter can be stolen, as often as my phrase needs it.
 6. No letter is taken while its shopkeeper is looking.
-7. A show, with any lingering, is never longer than the time that I gave it.
+7. A show, with any lingering, is never made longer than the time that I gave it. A slow terminal or a
+   stall can still make it end late, since no frame is dropped. If that's by more than a second, I'm told.
 8. However short the cut, rules 1 to 6 hold, and the finished note stays as long as in the full show.
 9. Without `--within`, a phrase and a seed give the show that they gave before there was such an
    option, frame for frame.
@@ -18,7 +19,7 @@ None.
     unless I asked for a strip.
 11. Without `--linger`, or with `--linger 0`, every show is the same as before there was such an
     option, frame for frame.
-12. When a run ends by itself, I've been told of every refused line.
+12. When a run ends by itself, I've been told of every refused line, and of any overrun beyond a second.
 
 ## Other rules
 - A phrase has at most 60 characters. One with anything but A to Z, digits, spaces and
@@ -52,6 +53,10 @@ None.
 - A show's length is the time that its frames take at the given `--speed`, with the wait on the note,
   plus any `--linger`. On a terminal that keeps up, the clock agrees to within a second. After a stall,
   such as Ctrl-Z, the show goes on at its usual pace, and doesn't race to catch up.
+- For an overrun, a show is timed from when its phrase is read until its output has all been accepted
+  and it has lingered. So working it out counts, and waiting for the phrase doesn't. A comic strip can
+  run over too, if its reader stalls. So does a show that the machine sleeps through, which can't be
+  told from one in which the time of day is set forward.
 - `--within` takes a whole number of seconds, at least 1. The least for a phrase is 20, plus 3 for each
   character but a space, times 100 over the speed, rounded up, plus any `--linger`. From there up,
   every phrase and seed fits. Below it, the phrase is refused, and the message gives the least.

@@ -42,6 +42,11 @@ keeps its joke, and the note is never hurried. You can ask for as little as 20 s
 or half of that at `--speed 200`. `--how-long` plays nothing, and gives the length of the show that
 the other options would play, with its seed.
 
+The limit only holds on a terminal that keeps up, which takes about 110 KB a second at the usual speed.
+No frame is dropped, so a slower one, or Ctrl-Z, makes the show late. There's a second's grace. Beyond
+that, standard error gets `A show ran 27 seconds over --within.`, rounded up, just before the next
+question or else at the end of the run. If several ran over, it gives the worst. The exit code is the same.
+
 `--linger SECONDS` leaves each finished note up for that much longer, up to an hour. For a party, put
 one greeting on each line of a file, and give everyone a minute to take a photo:
 
@@ -71,7 +76,8 @@ your phrase and options, and is then printed at your speed, is only tested.
 | The keeper isn't looking | In the frame before a letter comes loose, its keeper has a pose that's marked as not looking. | That those poses are drawn with faces that can't see, and are held as the letter goes. |
 | Robbed signs are real words | Nothing. | Every sign, by a list that was read through, and not by a dictionary. |
 | Any letter can be stolen | Nothing. | Every letter has at least three signs, and each character that's accepted can be stolen sixty times. The order of the jokes. |
-| It fits the time | The film that's played has no more frames than fit in `--within` at your speed, after any `--linger` is taken off. A limit is refused if it's under the phrase's least time, and never otherwise. A full show that fits isn't cut. | That the show takes that time on the clock, to within a second. That every phrase can be cut to its least time, which is also checked for each show that's cut. In 15,000 tries, the shortest cut always had 8 seconds to spare. That a cut ends at most ten seconds early. The number in a refusal. |
+| It fits the time | The film that's played has no more frames than fit in `--within` at your speed, after any `--linger` is taken off. A limit is refused if it's under the phrase's least time, and never otherwise. A full show that fits isn't cut. | That on a terminal that keeps up, the show takes that time on the clock, to within a second. That every phrase can be cut to its least time, which is also checked for each show that's cut. In 15,000 tries, the shortest cut always had 8 seconds to spare. That a cut ends at most ten seconds early. The number in a refusal. |
+| You're told of an overrun | Given how long a show took, it counts as late just when that's more than a second past its limit, and the seconds are rounded up. | Timing the show. Keeping the worst, and printing it at the right moment. |
 | The note lingers | A show that's meant to be animated sets a timer for at least the whole of `--linger`, and waits for it unless it's stopped, even if a small window turns it into a strip. | That this wait comes after the last frame, and lasts that long on the clock and little longer. That the note and its captions stay on the screen meanwhile, and come back after typing. Ctrl-C. That `--strip`, a pipe, a file and a dumb terminal never wait. That `--linger 0` adds no frame and no time. |
 | A cut is still funny | Nothing. | What's cut first, and how the rest is spread. How long each sign, its caption and the note stay in view. That the same signs are robbed, and each has its panel. |
 | A full show hasn't changed | Nothing. | Two shows are compared with a checksum of their frames, taken before `--within` was added. |
@@ -80,7 +86,8 @@ your phrase and options, and is then printed at your speed, is only tested.
 Also only tested: the choice between an animation and a comic strip, a window that's too small or
 changes size, what `--how-long` prints, the list of refused lines, `NO_COLOR` and the exit codes. One script follows every letter
 of the longest phrases through what the built program prints on a real terminal, another times the
-longest show there, and a third types at a lingering note.
+longest show there, and a third types at a lingering note. Two more hold a show up with a slow reader,
+and refuse 100,000 lines.
 
 Checked at run time: indexes, ranges and sums, that a phrase's letters have signs in stock, that a
 robbed sign isn't above or below the picture, and that the shortest cut fits the time. If one of those

@@ -52,10 +52,22 @@ fn make_film(wanted: Phrase, seed: Int, options: Options) -> Film {
   }
 }
 
+// The monotonic clock stands still while the machine sleeps, and the time of day can be set back.
+// So that neither hides an overrun, this goes by whichever has moved further.
+type Stopwatch { started: MonotonicTime, started_at: Moment }
+
+fn Stopwatch.start() -> Stopwatch {
+  Stopwatch { started: Clock.monotonic(), started_at: Clock.now() }
+}
+
+fn Stopwatch.elapsed(self) -> Duration {
+  max(Clock.monotonic() - @started, Clock.now() - @started_at)
+}
+
 type Outcome = played | blank | refused
 
-fn perform(line: [u8], options: Options) -> Outcome {
-  // A show, with its lingering, is never longer than the time that it was given.
+fn perform(line: [u8], options: Options, edit trouble: Mishaps) -> Outcome {
+  // A show's frames, with its lingering, never need more than the time that it was given.
   claim before player.play(shown, style) {
     if options.within is some(limit) {
       timing.are_over_by(shown.scenes.size, options.speed, limit - style.linger)
@@ -67,6 +79,8 @@ fn perform(line: [u8], options: Options) -> Outcome {
 
   claim if options.how_long { player.play never called }
 
+  // The viewer is already waiting while the show is worked out.
+  stopwatch = Stopwatch.start()
   parsed = phrase.parse(line) catch refusal {
     io.print_error(refusal.message())
     return :refused
@@ -84,6 +98,11 @@ fn perform(line: [u8], options: Options) -> Outcome {
     Console.print("{seconds} {if seconds == 1 { "second" } else { "seconds" }} with --seed {seed}")
   } else {
     player.play(film, choose_style(options))
+    if options.within is some(limit) {
+      // A strip isn't over while it's still in the buffer. Lost output is reported at the exit.
+      _ = Stdout.flush()
+      if timing.seconds_over(stopwatch.elapsed(), limit) is some(over) { trouble.add_overrun(over) }
+    }
   }
 
   :played
@@ -95,12 +114,13 @@ fn take_requests(options: Options, edit trouble: Mishaps) {
   var input = io.stdin(), line_number = 0
   loop {
     if is_asking {
+      trouble.tell()
       io.print_error("What should the flood spell? Type a short phrase, or Ctrl-D to leave.")
     }
 
     line = input.read_line() else return
     line_number += 1
-    if perform(line, options) is :refused and not is_asking {
+    if perform(line, options, edit trouble) is :refused and not is_asking {
       trouble.refused_lines.push(line_number)
     }
   }
@@ -113,7 +133,7 @@ fn put_on_shows(options: Options, edit trouble: Mishaps) -> u8 {
     return if trouble.refused_lines.is_empty() { 0 } else { 1 }
   }
 
-  match perform(options.words.join(" "), options) {
+  match perform(options.words.join(" "), options, edit trouble) {
     :played => 0
     :blank => io.report(1, "There's nothing there to spell.")
     :refused => 1

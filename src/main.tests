@@ -471,7 +471,8 @@ fn ran_over(seconds: Int) -> Text { "A show ran {seconds} seconds over --within.
 // With this, A is cut to a little under three seconds, and lingers for two.
 const tight = "NO_COLOR=1 --seed 1 --speed 1000 --within 5 --linger 2"
 
-type Tenths = Int where 0 <= it <= 48
+// That show is over before 4.8 seconds, and then there's nothing to hold up.
+type Tenths = Int where 0 <= it <= 47
 
 test "wherever a show is held up, it says how late it ended if that's over a second" (
   start: Tenths,
@@ -481,7 +482,7 @@ test "wherever a show is held up, it says how late it ended if that's over a sec
   on_machine(() => {
     started = Clock.monotonic()
     process = start_command("{tight} a", has_terminal: true)
-    wait(100ms * start)
+    wait(1ms + 100ms * start)  // Until some time has passed, the program hasn't begun to run.
     hold_up(process, 100ms * stall)
     expect process.wait_for_exit(1m) == 0
 
