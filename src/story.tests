@@ -320,6 +320,24 @@ test "the longest words and the tallest notes keep their spaces" {
   check_show(each(awkward), 1)
 }
 
+// Reads each of the note's lines.
+fn note_lines(picture: Canvas) -> List<Text> {
+  lines = picture.plain_lines()
+  painted_letters(picture).chunks_by(((spot, _)) => spot.y).map(row => {
+    lines[row[0].0.y].trim().split_text("    ").map(word => word.replace(" ", "")).join(" ")
+  })
+}
+
+test "the note doesn't cut a name in half, if there's a mark to break after" {
+  (wanted, lines) = each(
+    ("HAPPY BIRTHDAY,GRANDMA,GRANDPA", "HAPPY BIRTHDAY, / GRANDMA,GRANDPA"),
+    ("LOVE YOU GREAT-GREAT-GRANDMOTHER", "LOVE YOU GREAT-GREAT- / GRANDMOTHER"),
+    ("CONGRATULATIONS...FINALLY", "CONGRATULATIONS... / FINALLY"),
+  )
+
+  expect note_lines(last_picture(tell(wanted, 1))).join(" / ") == lines
+}
+
 test "a crowd on the flats pushes no letter under the caption" {
   check_show("A73GE2MVQ'H.JXNYFU&OI3-RZZ2RT&PEIV8&NRDP4!IL78F4YO&Y,FMM6VF2", 600_581)
 }
