@@ -1,6 +1,7 @@
 import random
 import ./eyesight
 import ./heist
+import ./typesetter
 
 type WordSize = Int where 1 <= it <= 30
 
@@ -36,6 +37,40 @@ test "the phrases that take the most lines still fit" {
   check_layout("X {"X".repeat(22)} X {"X".repeat(22)} X")
   check_layout("X {"X".repeat(58)}")
   check_layout("X ".repeat(29) + "XX")
+}
+
+fn lines_laid_out(text: Phrase) -> List<Text> {
+  var rows = Map<Int, Text>()
+  for place, spot in lay_out(text, 100) { rows.get_or_insert(spot.y, "").push(text[place]) }
+  rows.values().map(row => "{row.trim_end()}")
+}
+
+const joints: List<Text> = [" ", ",", ".", "!", "?", "-", "&", "'", "...", ", ", " -", ",'", ".9"]
+
+type Joint = Int where 0 <= it < joints.size
+
+test "however the words are joined, the lines break where the rules say" (
+  first: WordSize,
+  others: List<(Joint, WordSize)>,
+) {
+  whole =
+    "X".repeat(first) + others.map(((joint, size)) => joints[joint] + "X".repeat(size)).join("")
+  text: Phrase = whole.first_bytes(phrase.max_size).trim_end()
+  expect lines_laid_out(text) == typesetter.lines_for(text)
+  check_layout(text)
+}
+
+test "the lines break where the rules say, on both sides of each limit" {
+  joint = each(joints)
+  for opening in ["", "A ", "ABCDEFGHIJK ", "ABCDEFGHIJK,"] {
+    for before in 1..=24 {
+      for after in 1..=24 {
+        whole = "{opening}{"X".repeat(before)}{joint}{"Y".repeat(after)} Z"
+        text: Phrase = whole.first_bytes(phrase.max_size).trim_end()
+        expect lines_laid_out(text) == typesetter.lines_for(text)
+      }
+    }
+  }
 }
 
 fn cells_wetted(percent: Int) -> Int {

@@ -4,6 +4,7 @@ import sha256
 import ./canvas { Canvas, Cell, Spot }
 import ./editor
 import ./eyesight
+import ./typesetter
 
 const samples: List<Text> = ["I", "COLD PLANTS", "IT'S 9, JO!", "ZZZZZ", "QUICK, FIX A WEB & MUG?"]
 
@@ -261,13 +262,8 @@ fn check_reading_time(film: Film) {
   expect 50ms * finished.size >= max(2s, 1s * finished[0].letters.size / 15)
 }
 
-// A word of more than 22 letters goes on in the next line, which a reader takes for a space.
-fn as_read(wanted: Phrase) -> Text {
-  wanted.words()
-    .list()
-    .flat_map(word => word.bytes.chunks(22).map(part => part.utf8_lossy()))
-    .join(" ")
-}
+// A long word goes on in the next line, which a reader takes for a space.
+fn as_read(wanted: Phrase) -> Text { typesetter.lines_for(wanted).join(" ") }
 
 fn check_show(wanted: Phrase, seed: Int) { check_film(tell(wanted, seed), wanted) }
 
@@ -311,6 +307,7 @@ const awkward: List<Text> = [
   "A {"B".repeat(22)} C {"D".repeat(22)} E",
   "A {"B".repeat(23)} C",
   "A {"B".repeat(44)} C",
+  "A {"B".repeat(21)},C,{"D".repeat(21)}&E-{"F".repeat(9)}",
   ".".repeat(60),
   "A ".repeat(29) + "BC",
 ]
