@@ -14,11 +14,11 @@ None.
    stall can still make it end late, since no frame is dropped. If that's by more than a second, I'm told.
 8. However short the cut, rules 1 to 6 hold, and the finished note stays as long as in the full show.
 9. Without `--within`, a phrase and a seed give the show that they gave before there was such an
-   option, frame for frame.
+   option, frame for frame, but for where the note breaks a word of over 22 characters.
 10. On a terminal, whatever the window's size, the finished note stays for all of the extra time,
     unless I asked for a strip.
 11. Without `--linger`, or with `--linger 0`, every show is the same as before there was such an
-    option, frame for frame.
+    option, frame for frame, but for those breaks.
 12. When a run ends by itself, I've been told of every refused line, and of any overrun beyond a second.
 
 ## Other rules
@@ -27,8 +27,9 @@ None.
 - A phrase is put in capitals, `’` and `‘` become `'`, and each run of spaces becomes one, before it's
   checked and its length is counted. Nothing else is respelled.
 - Letters are stolen in a shuffled order, and only sort themselves out on the flats.
-- The note's lines break between words, unless a word has more than 22 letters. That's split with no
-  hyphen.
+- Each of the note's lines takes as much as fits, and breaks between words. A word of over 22
+  characters may also break after any of `, . ! ? - &` that has a letter or a digit next. A piece that's
+  still over 22 starts a new line, and is split with no hyphen. A shorter word is never split.
 - A robbed sign may show its gap for a moment, as in P ANTS FOR SALE, before it closes.
 - C and L come from COLD DRINKS and PLANTS FOR SALE first. A joke is only repeated, at another shop,
   once all of its letter's jokes have been used.

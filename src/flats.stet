@@ -65,7 +65,7 @@ pub fn lay_out(text: Phrase, left: Int) -> List<Spot> {
   spots
 }
 
-// Breaks after a space, or inside a word that's longer than a line. No character is dropped.
+// Each line takes as much as fits. No character is dropped.
 fn wrap(text: Str, limit: Int) -> List<Str> {
   proved require limit > 0
   claim result.sum(line => line.size) == text.size
@@ -74,24 +74,55 @@ fn wrap(text: Str, limit: Int) -> List<Str> {
   // Any two lines in a row hold more than one line could, so there can't be many.
   claim result.size <= 1 or (result.size / 2) * (limit + 1) <= text.size
 
-  var lines = List<Str>(), rest = text
-  while rest.size > limit {
+  var lines = List<Str>(), start = 0
+  while text.size - start > limit {
+    invariant 0 <= start <= text.size and lines.sum(line => line.size) == start
     invariant if lines.size % 2 == 0 {
-      lines.size / 2 * (limit + 1) <= text.size - rest.size
+      lines.size / 2 * (limit + 1) <= start
     } else {
       last = lines[lines.size - 1].size
-      lines.size / 2 * (limit + 1) + last <= text.size - rest.size
-        and limit + 1 - last <= rest.size
-        and (last == limit or every at in 0..limit + 1 - last { rest[at] != ' ' })
+      lines.size / 2 * (limit + 1) + last <= start
+        and last > 0
+        and start - last + limit < text.size
+        and every at in start + 1..=start - last + limit { not can_break(text, at, limit) }
     }
 
-    end = if rest[..limit + 1].find_last(' ') is some(space) { space + 1 } else { limit }
-    lines.push(rest[..end])
-    rest = rest[end..]
+    end = line_end(text, start, limit)
+    lines.push(text[start..end])
+    start = end
   }
 
-  lines.push(rest)
+  lines.push(text[start..])
   lines
+}
+
+// A space can hang past the limit. A piece with nowhere to break is split where the line is full.
+fn line_end(text: Str, start: Size, limit: Int) -> Size {
+  full = start + limit
+  if text[full] == ' ' { return full + 1 }
+
+  for end in reverse start + 1..full + 1 {
+    if can_break(text, end, limit) { return end }
+  }
+
+  full
+}
+
+// A line can begin after a space. In a word that's longer than a line, it can also begin with a
+// letter or a digit that follows a mark.
+fn can_break(text: Str, at: Int, limit: Int) -> Bool {
+  match text[at - 1] {
+    ' ' => true
+    ',' | '.' | '!' | '?' | '-' | '&' =>
+      text[at] is 'A'..='Z' | '0'..='9' and word_size(text, at) > limit
+    else => false
+  }
+}
+
+// The size of the whole word that `text[at]` is in.
+fn word_size(text: [u8], at: Int) -> Int {
+  first = if text[..at].find_last(' ') is some(space) { space + 1 } else { 0 }
+  text[first..].find_or_end(' ')
 }
 
 // The sheet of water on the flats. It grows out from the flood's nose, and shrinks back to it.
