@@ -543,3 +543,11 @@ test "the longest phrases keep every rule, from the least time up" {
     each("9 ".repeat(29) + "99", "ABCDEFGHIJKLMNOPQRSTUVWXYZ0123456789.,!?'-&EEEEEEEEEEEEEEEEE")
   check_cut(wanted, 1, each(0, 30, 55, 90))
 }
+
+test "the caption about UMBRELLAS is gone before the flood rears to rob RARE COINS" {
+  film = editor.fit("HI", 3, 100, 45)
+  expect film.scenes.size == 885
+
+  told = film.scenes.filter(scene => scene.caption == "It hasn't the heart.")
+  expect not told.is_empty() and told.all(scene => scene.water.lift < flood.sign_lift)
+}
