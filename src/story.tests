@@ -262,6 +262,22 @@ fn check_reading_time(film: Film) {
   expect 50ms * finished.size >= max(2s, 1s * finished[0].letters.size / 15)
 }
 
+// Whenever the flood is up on its neck, a caption about a passed shop is about the one that it's
+// at.
+fn check_passing_captions(film: Film) {
+  for scene in film.scenes {
+    if scene.water.lift <= scene.water.resting_lift() { continue }
+
+    // It arrives five columns short of a shop.
+    sign = scene.shops.last_where(store => store.left - 5 <= scene.water.nose)?.sign
+    for decoy in Decoy.all {
+      if scene.caption == decoy.caption { expect sign == decoy.sign }
+    }
+
+    if scene.caption == "Anything here?" { expect Decoy.all.any(decoy => sign == decoy.sign) }
+  }
+}
+
 // A long word goes on in the next line, which a reader takes for a space.
 fn as_read(wanted: Phrase) -> Text { typesetter.lines_for(wanted).join(" ") }
 
@@ -278,6 +294,7 @@ fn check_film(film: Film, wanted: Phrase) {
   expect read_plain_note(last_picture(film)) == as_read(wanted)
   check_scraps(last_picture(film))
   check_reading_time(film)
+  check_passing_captions(film)
 }
 
 type StockIndex = Int where 0 <= it < jokes.stock.size
@@ -550,4 +567,24 @@ test "the caption about UMBRELLAS is gone before the flood rears to rob RARE COI
 
   told = film.scenes.filter(scene => scene.caption == "It hasn't the heart.")
   expect not told.is_empty() and told.all(scene => scene.water.lift < flood.sign_lift)
+}
+
+test "whichever bits are cut, a passed shop's caption doesn't follow the flood to a theft" (
+  is_cut: [Bool; 10],
+  seed: Int,
+) {
+  var cut = List<Bit>()
+  for index, bit in everything("ABC") {
+    if is_cut[index] { cut.push(bit) }
+  }
+
+  check_passing_captions(tell("ABC", seed, cut))
+}
+
+// The first has a feint after its passed shop, and the second passes none.
+test "a cut is the same as it was, unless a feint is cut after a passed shop" {
+  set_time_limit(120s)
+  cut: List<Bit> = [:feint(1), :feint(3), :feint(4), :reaction(3)]
+  expect fingerprint(tell("HELLO", 3, cut)) == "e0f09c0cd18a272a"
+  expect fingerprint(editor.fit("HI", 3, 100, 30)) == "367cc362fa19e826"
 }
