@@ -71,6 +71,8 @@ None.
 - Nothing on the flats is cut, and nor is a sign's joke. At the usual speed, a robbed sign is wholly in
   view for half a second before its letter goes, and for a second with its gap closed. Its "is left
   saying" caption stays for a second and a half. No caption tells of something that was cut.
+- A passed shop's caption goes as the flood arrives at the next shop, before it rears. If that shop's
+  feint is cut, the line is blank until the theft.
 - With the same seed, the same signs are robbed, in the same order and paints, whatever the limit.
 - The comic strip is of the same cut. It has a panel for each robbed sign, and one for the note.
 - `--how-long` plays nothing, and prints a line for each phrase, such as `129 seconds with --seed 3`.

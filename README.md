@@ -70,7 +70,7 @@ your phrase and options, and is then printed at your speed, is only tested.
 
 | Rule | Proved | Only tested |
 |-|-|-|
-| The note says the phrase | The last frame has the phrase's letters, all in view, in reading order and clear of each other. On a line, letters are three or four columns apart unless there's a space between them. | Turning what was typed into a phrase. Where the lines break. The scraps of board around the letters. That no other mark lies on the note's lines, and that it stays long enough to read. |
+| The note says the phrase | The last frame has the phrase's letters, all in view, in reading order and clear of each other. On a line, letters are three or four columns apart unless there's a space between them. | Turning what was typed into a phrase. Where the lines break, against a plain model. The scraps of board around the letters. That no other mark lies on the note's lines, and that it stays long enough to read. |
 | It takes only what it needs | One letter comes loose for each of the phrase's, and no others. | That each comes from a shop of its own, and that the signs lose those letters and no others. |
 | A letter can be followed | It starts on a sign that has that letter there, in that paint. From then on it's in every frame, keeps its shape and paint, and never shares a cell with another. It moves at most four columns and one row on the screen from one frame to the next. It never goes above the picture or down among the captions. Whenever it's in view, it's drawn with nothing over it. | That it never goes off the left or the right of the picture. Drawing the signs. That each paint is different, can be read on its board and stands out from the water and the mud. |
 | The keeper isn't looking | In the frame before a letter comes loose, its keeper has a pose that's marked as not looking. | That those poses are drawn with faces that can't see, and are held as the letter goes. |
@@ -79,8 +79,8 @@ your phrase and options, and is then printed at your speed, is only tested.
 | It fits the time | The film that's played has no more frames than fit in `--within` at your speed, after any `--linger` is taken off. A limit is refused if it's under the phrase's least time, and never otherwise. A full show that fits isn't cut. | That on a terminal that keeps up, the show takes that time on the clock, to within a second. That every phrase can be cut to its least time, which is also checked for each show that's cut. In 15,000 tries, the shortest cut always had 8 seconds to spare. That a cut ends at most ten seconds early. The number in a refusal. |
 | You're told of an overrun | Given how long a show took, it counts as late just when that's more than a second past its limit, and the seconds are rounded up. | Timing the show. Keeping the worst, and printing it at the right moment. |
 | The note lingers | A show that's meant to be animated sets a timer for at least the whole of `--linger`, and waits for it unless it's stopped, even if a small window turns it into a strip. | That this wait comes after the last frame, and lasts that long on the clock and little longer. That the note and its captions stay on the screen meanwhile, and come back after typing. Ctrl-C. That `--strip`, a pipe, a file and a dumb terminal never wait. That `--linger 0` adds no frame and no time. |
-| A cut is still funny | Nothing. | What's cut first, and how the rest is spread. How long each sign, its caption and the note stay in view. That the same signs are robbed, and each has its panel. |
-| A full show hasn't changed | Nothing. | Two shows are compared with a checksum of their frames, taken before `--within` was added. |
+| A cut is still funny | Nothing. | What's cut first, and how the rest is spread. How long each sign, its caption and the note stay in view. That the same signs are robbed, and each has its panel. That a passed shop's caption is gone before the next theft. |
+| A full show hasn't changed | Nothing. | Two shows are compared with a checksum of their frames, taken before `--within` was added. So are two cuts, with one taken since. |
 | The show ends | Working out the film, or a cut of it, never goes on forever, and the letters can't jam on the way to the mud. | That nothing panics. |
 
 Also only tested: the choice between an animation and a comic strip, a window that's too small or

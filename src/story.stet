@@ -77,6 +77,10 @@ pub fn tell(wanted: Phrase, seed: Int, cut: [Bit] = []) -> Film {
         turn = set.letters.size
         if cut.has(:feint(turn)) {
           feints.catch_off_guard(edit set, index)
+
+          // A passed shop's caption would contradict this theft, and no feint's is coming to
+          // replace it. A robbed shop's stays, since its joke needs the time.
+          if index > 0 and stops[index - 1] is :pass(_) { set.caption = "" }
         } else {
           distraction = Distraction.all[(index + first_distraction) % Distraction.all.size]
           feint.play(edit set, index, theft.joke.at, distraction)
