@@ -1,7 +1,9 @@
 # Notes
 
 ## Open questions about the spec
-None.
+- Should a message wait to be read when the next phrase has already been typed or pasted at the terminal?
+  It doesn't. A refusal or an overrun is told before the next question, as the ticket for rule 12 asks,
+  but that question is then answered at once, and the next show scrolls the message away.
 
 ## Rules that must always hold
 1. The note in the mud says my phrase.

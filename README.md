@@ -80,14 +80,14 @@ your phrase and options, and is then printed at your speed, is only tested.
 | You're told of an overrun | Given how long a show took, it counts as late just when that's more than a second past its limit, and the seconds are rounded up. | Timing the show. Keeping the worst, and printing it at the right moment. |
 | The note lingers | A show that's meant to be animated sets a timer for at least the whole of `--linger`, and waits for it unless it's stopped, even if a small window turns it into a strip. | That this wait comes after the last frame, and lasts that long on the clock and little longer. That the note and its captions stay on the screen meanwhile, and come back after typing. Ctrl-C. That `--strip`, a pipe, a file and a dumb terminal never wait. That `--linger 0` adds no frame and no time. |
 | A cut is still funny | Nothing. | What's cut first, and how the rest is spread. How long each sign, its caption and the note stay in view. That the same signs are robbed, and each has its panel. That a passed shop's caption is gone before the next theft. |
-| A full show hasn't changed | Nothing. | Two shows are compared with a checksum of their frames, taken before `--within` was added. So are two cuts, with one taken since. |
+| A full show hasn't changed | Nothing. | Two shows are compared with a checksum of their frames, taken before `--within` was added. Two cuts have a later checksum. |
 | The show ends | Working out the film, or a cut of it, never goes on forever, and the letters can't jam on the way to the mud. | That nothing panics. |
 
 Also only tested: the choice between an animation and a comic strip, a window that's too small or
-changes size, what `--how-long` prints, the list of refused lines, `NO_COLOR` and the exit codes. One script follows every letter
-of the longest phrases through what the built program prints on a real terminal, another times the
-longest show there, and a third types at a lingering note. Two more hold a show up with a slow reader,
-and refuse 100,000 lines.
+changes size, what `--how-long` prints, the list of refused lines, `NO_COLOR` and the exit codes. One
+script follows every letter of the longest phrases through what the built program prints on a real
+terminal, another times the longest show there, and a third types at a lingering note. A fourth holds
+a show up with a slow reader, and a fifth has 100,000 lines refused.
 
 Checked at run time: indexes, ranges and sums, that a phrase's letters have signs in stock, that a
 robbed sign isn't above or below the picture, and that the shortest cut fits the time. If one of those
