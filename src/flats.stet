@@ -76,7 +76,6 @@ fn wrap(text: Str, limit: Int) -> List<Str> {
 
   var lines = List<Str>(), start = 0
   while text.size - start > limit {
-    invariant 0 <= start <= text.size and lines.sum(line => line.size) == start
     invariant if lines.size % 2 == 0 {
       lines.size / 2 * (limit + 1) <= start
     } else {

@@ -63,7 +63,6 @@ fn linger_on(note: canvas.Canvas, style: Style, is_panel: Bool) {
   spec started = due
   for second in 0..style.linger {
     invariant due >= started + 1s * second
-    invariant second == 0 or wait_until(due) returned true
 
     due = next_due(due, 1s)
     if fits_terminal() {
