@@ -1,10 +1,5 @@
 # Notes
 
-## Open questions about the spec
-- Should a message wait to be read when the next phrase has already been typed or pasted at the terminal?
-  It doesn't. A refusal or an overrun is told before the next question, as the ticket for rule 12 asks,
-  but that question is then answered at once, and the next show scrolls the message away.
-
 ## Rules that must always hold
 1. The note in the mud says my phrase.
 2. The flood takes only what it needs: one letter from one sign for each letter of my phrase.
@@ -13,15 +8,12 @@
 5. Any letter can be stolen, as often as my phrase needs it.
 6. No letter is taken while its shopkeeper is looking.
 7. A show, with any lingering, is never made longer than the time that I gave it. A slow terminal or a
-   stall can still make it end late, since no frame is dropped. If that's by more than a second, I'm told.
+   stall can still make it end late. If that's by more than a second, I'm told before the run ends by itself.
 8. However short the cut, rules 1 to 6 hold, and the finished note stays as long as in the full show.
-9. Without `--within`, a phrase and a seed give the show that they gave before there was such an
-   option, frame for frame, but for where the note breaks a word of over 22 characters.
+9. The same phrase, seed and options give the same show.
 10. On a terminal, whatever the window's size, the finished note stays for all of the extra time,
     unless I asked for a strip.
-11. Without `--linger`, or with `--linger 0`, every show is the same as before there was such an
-    option, frame for frame, but for those breaks.
-12. When a run ends by itself, I've been told of every refused line, and of any overrun beyond a second.
+11. When a run ends by itself, I've been told of every refused line.
 
 ## Other rules
 - A phrase has at most 60 characters. One with anything but A to Z, digits, spaces and
@@ -66,7 +58,8 @@
 - A full show that fits isn't cut. At the usual speed, a cut one ends at most ten seconds early.
 - Each kind of thing is only cut once the kind before is all gone, and what's left of a kind is spread
   along the whole canyon:
-  1. The feints and waits after the first shop. Such a shop's keeper is looking away from the start.
+  1. The feints and waits after the first shop. Such a shop's keeper looks away once the flood sets
+     off for that shop.
   2. The shops that aren't robbed. They're left out of the canyon.
   3. The keepers' reactions and the pauses around a theft. A shop keeps both or neither.
   4. The opening, and then the first shop's routine.

@@ -60,6 +60,9 @@ needs more is refused. If a small window turns the show into a comic strip, its 
 A greeting that's refused is skipped, and the run ends by naming it on standard error, as in
 `Refused: lines 2, 5`. Blank lines count. To find them before the party, add `--how-long`.
 
+A message doesn't wait to be read. If the next phrase was typed ahead, its show starts at once and
+scrolls the message away.
+
 The 142 jokes are in src/jokes.stet, one to a line. To add one, mark its letter with brackets, and
 add any new word to the list in src/jokes.tests.
 
