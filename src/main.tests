@@ -1,4 +1,6 @@
 // These run the real main on a simulated machine.
+import codec
+import sha256
 import server/scenarios { CommandResult, becomes_true, run_command, start_command, wait }
 
 fn on_machine(scene: fn()) { scenarios.run(main, autostart: false, scene) }
@@ -119,6 +121,21 @@ test "a blank argument, or a line that isn't text, exits with 1" with scenarios 
   })
 }
 
+test "a control character is refused by its number" with scenarios {
+  on_machine(() => {
+    run = run_command("", input: "a\u{1b}b\n")
+    expect run.exit_code == 1 and run.stdout == ""
+    expect run.stderr.starts_with("No sign in the canyon has U+001B. ")
+  })
+}
+
+test "a line may be padded, and may end with CR LF or with nothing" with scenarios {
+  on_machine(() => {
+    expect run_command("--how-long --seed 1", input: "a\r\n\t \r\n  A  ")
+      == CommandResult { stdout: "32 seconds with --seed 1\n".repeat(2) }
+  })
+}
+
 test "a refusal at a terminal doesn't spoil the exit code" with scenarios {
   on_machine(() => {
     process = start_command("", has_terminal: true)
@@ -210,6 +227,7 @@ test "a limit that's too short is refused, with the least that would do" with sc
   on_machine(() => {
     expect run_command("--within 49 hello world") == too_little_time(50)
     expect run_command("--within 62 --speed 70 'Back at 5!'") == too_little_time(63)
+    expect run_command("--within 52 --linger 30 a") == too_little_time(53)
   })
 }
 
@@ -243,11 +261,25 @@ test "the animation, the strip and --how-long are all of the same cut" with scen
   })
 }
 
+test "a cut's comic strip matches its checksum, byte for byte" with scenarios {
+  (options, checksum) = each(
+    ("--seed 3 --within 45 hi", "e35c72b493e763a2"),
+    ("--seed 1 --within 26 lc", "6776577ed317b21d"),
+  )
+
+  on_machine(() => {
+    run = run_command(options)
+    expect run.exit_code == 0 and run.stderr == ""
+    expect codec.hex(sha256.sha256(run.stdout)[..8]) == checksum
+  })
+}
+
 test "--how-long counts the lingering in seconds on the clock, and doesn't wait" with scenarios {
   (options, answer) = each(
     ("--linger 30 --seed 3 hello world", "159 seconds with --seed 3"),
     ("--linger 30 --speed 200 --seed 3 hello world", "95 seconds with --seed 3"),
     ("--linger 0 --seed 1 a", "32 seconds with --seed 1"),
+    ("--speed 1000000 --seed 1 a", "1 second with --seed 1"),
     ("--linger 3600 --speed 1000000 --seed 1 a", "3601 seconds with --seed 1"),
   )
 
