@@ -1,4 +1,5 @@
 // The moves that a story is made of. Each changes the world a little at a time, and films it.
+// Times are in frames, of which there are twenty a second at the usual speed.
 import ./canyon { Canyon, shop_width }
 import ./flats { Pool }
 import ./flood { Flood }

@@ -1,15 +1,16 @@
-// The script of the show. Times are in frames, of which there are twenty a second.
+// The script of the show: the opening, a stop at each shop, and the finale.
 import random
 import ./canvas { Paint }
 import ./canyon { Canyon }
 import ./cuts { Bit }
 import ./decoys { Decoy }
 import ./feints { Distraction, Feint }
-import ./flats
+import ./finale
 import ./flood
 import ./heist { Theft }
 import ./jokes { Joke, Mood }
 import ./loot { Letter }
+import ./opening
 import ./phrase { Phrase }
 import ./scene { Film }
 import ./shop { Pose, Shop }
@@ -28,18 +29,11 @@ spec fn spells(letters: [Letter], wanted: Phrase) -> Bool {
     }
 }
 
-spec fn lie_in_note(letters: [Letter], wanted: Phrase, left: Int) -> Bool {
-  every letter in letters {
-    flats.lay_out(wanted, left).get(letter.place) == letter.spot
-      and loot.is_in_view(letter.spot, left)
-  }
-}
-
 // The last frame has the phrase's letters, each in view at its place in the note.
 pub spec fn ends_with_note(film: Film, wanted: Phrase) -> Bool {
   film.scenes.last() is some(last)
     and spells(last.letters, wanted)
-    and lie_in_note(last.letters, wanted, last.left)
+    and finale.lie_in_note(last.letters, wanted, last.left)
 }
 
 spec fn Stop.is_for(self, place: Int) -> Bool { self is :rob(theft, _, _) and theft.place == place }
@@ -60,7 +54,7 @@ pub fn tell(wanted: Phrase, seed: Int, cut: [Bit] = []) -> Film {
   spec unrobbed = shops
   var set = Stage.new(land, shops)
   set.tally = shopping_list(wanted, [])
-  if not cut.has(:opening) { poke_nose_in(edit set) }
+  if not cut.has(:opening) { opening.poke_nose_in(edit set) }
   for index, stop in stops {
     invariant set.has_signs_of(unrobbed, index)
     invariant every place: Size {
@@ -98,7 +92,7 @@ pub fn tell(wanted: Phrase, seed: Int, cut: [Bit] = []) -> Film {
     }
   }
 
-  spread_and_sink(edit set, wanted)
+  finale.spread_and_sink(edit set, wanted)
   prove spells(set.letters, wanted)
   set.film()
 }
@@ -140,23 +134,6 @@ fn shopping_list(wanted: Phrase, taken: [Letter]) -> Text {
   }
 
   list
-}
-
-fn poke_nose_in(edit set: Stage) {
-  start = set.water.nose
-  set.caption = "Dry Gulch. It hasn't rained here in eleven years."
-  set.hold(36)
-  set.flow_to(start + 9, 1)
-  set.sniff(2)
-  set.hush(:open)
-  set.sidle_to(start + 2)
-  set.hold(10)
-  set.caption = "But it has rained somewhere, and the rain has a shopping list."
-  set.sidle_to(start + 16)
-  set.sniff(2)
-  set.hold_panel(8)
-  set.hush(:sly)
-  set.hold(12)
 }
 
 fn pinch(edit set: Stage, index: Int, theft: Theft, wanted: Phrase) {
@@ -289,74 +266,4 @@ fn react(edit set: Stage, index: Int, joke: Joke) {
   set.shops[index].speech = joke.quip
   set.hush(:glad)
   set.hold_panel(16 + joke.quip.size / 2)
-}
-
-fn spread_and_sink(edit set: Stage, wanted: Phrase) {
-  proved require every place: Size {
-    if set.haul.has(place) { place < wanted.size }
-  }
-
-  claim lie_in_note(set.letters, wanted, set.left) and set.has_filmed()
-
-  set.frame_flats()
-  set.flow_to(set.land.flats() - 12, 2)
-  set.caption = "That's everything on the list. It makes a run for the flats."
-  set.tally = ""
-  set.flow_to(set.land.flats() + 48, 2)
-  set.hold_panel(10)
-
-  set.caption = "It spreads out..."
-  set.water.sound = "ahhh"
-  for percent in 0..=100 by 4 {
-    invariant set.is_bound_for_flats()
-
-    set.pool.percent = percent
-    set.hold(1)
-  }
-
-  // The letters set off one at a time, so that the eye can follow each to its place.
-  set.hush(:shut)
-  set.lift_to(0)
-  spots = flats.lay_out(wanted, set.land.flats())
-  for place, spot in spots {
-    invariant set.is_bound_for_flats()
-    invariant every letter in set.letters {
-      if letter.place < place { letter.course == :bound_for(spots[letter.place]) }
-    }
-
-    set.steer(place, :bound_for(spot))
-    set.hold(5)
-    if place == wanted.size / 2 { set.hold_panel(1) }
-  }
-
-  prove every letter in set.letters { letter.course == :bound_for(spots[letter.place]) }
-  prove loot.have_roomy_homes(set.letters)
-  set.wait_for_stragglers()
-  set.hold(10)
-  sink(edit set)
-}
-
-fn sink(edit set: Stage) {
-  proved require set.is_at_rest()
-  claim set.is_at_rest() and loot.have_same_courses(set.letters, old set.letters)
-  claim set.has_filmed()
-
-  set.caption = "It spreads out... and sinks away."
-  set.pool.is_sinking = true
-  set.water.depth = 0
-  for percent in reverse 5..=50 {
-    set.pool.percent = 2 * percent
-    set.hold(1)
-  }
-
-  set.hush(:wink)
-  set.hold(14)
-  set.water.sound = "blub"
-  set.hold(8)
-  set.pool.percent = 0
-  set.caption = "It left a note."
-  set.tally = "{set.letters.size.with_noun("sign", "signs")} robbed. Nothing left over."
-
-  // Another show may follow at once, so the film itself has to leave time to read the note.
-  set.hold_panel(40 + set.letters.size)
 }
