@@ -5,6 +5,8 @@ import ./canvas { Canvas, Cell, Spot }
 import ./editor
 import ./eyesight
 import ./typesetter
+import ./jokes
+import ./flood
 
 const samples: List<Text> = ["I", "COLD PLANTS", "IT'S 9, JO!", "ZZZZZ", "QUICK, FIX A WEB & MUG?"]
 
@@ -193,7 +195,7 @@ fn captions_of(film: Film) -> List<Text> {
 }
 
 // The jokes whose punch lines the captions give, in the order that they're given.
-fn jokes_told(film: Film) -> List<Joke> {
+fn jokes_told(film: Film) -> List<jokes.Joke> {
   captions_of(film).filter_map(caption => {
     jokes.stock.first_where(joke => caption.starts_with("{joke.sign} is left saying "))
   })
@@ -430,7 +432,7 @@ fn shows_sign(picture: Canvas, store: Shop, sign: Str) -> Bool {
 }
 
 // Each joke has half a second to be set up, a second to be seen, and more for its caption.
-fn check_jokes(film: Film, told: [Joke]) {
+fn check_jokes(film: Film, told: [jokes.Joke]) {
   scenes = film.scenes
   var turn = 0
   for lifted in 1..scenes.size {
