@@ -20,8 +20,18 @@ pub fn deal(count: Int, edit rng: random.Rng) -> List<Feint> {
   dealt
 }
 
-// Each feint leaves the keeper looking away, with `sign[at]` there for the taking.
-pub fn Feint.play(self, edit set: Stage, index: Int, at: Int, distraction: Distraction) {
+// When a shop's feint is cut, its keeper is caught off guard.
+pub type Approach = feint(Feint, Distraction) | off_guard(is_after_decoy: Bool)
+
+// Each approach leaves the keeper looking away, with `sign[at]` there for the taking.
+pub fn Approach.play(self, edit set: Stage, index: Int, at: Int) {
+  match self {
+    :feint(feint, distraction) => feint.play(edit set, index, at, distraction)
+    :off_guard(is_after_decoy) => catch_off_guard(edit set, index, is_after_decoy)
+  }
+}
+
+fn Feint.play(self, edit set: Stage, index: Int, at: Int, distraction: Distraction) {
   claim 0 <= index < set.shops.size and not set.shops[index].pose.is_looking
   claim set.has_signs_of(old set.shops, 0)
 
@@ -49,13 +59,17 @@ pub fn Feint.play(self, edit set: Stage, index: Int, at: Int, distraction: Distr
   if set.shops[index].pose.is_looking { distract(edit set, index, distraction) }
 }
 
-// With no time for a feint, the keeper is already looking away when the flood arrives.
-pub fn catch_off_guard(edit set: Stage, index: Int) {
+// With no time for a feint, the keeper looks away as the flood sets off for the shop.
+fn catch_off_guard(edit set: Stage, index: Int, is_after_decoy: Bool) {
   claim 0 <= index < set.shops.size and not set.shops[index].pose.is_looking
   claim set.has_signs_of(old set.shops, 0)
 
   set.shops[index].pose = [Pose.asleep, :hidden, :turned][index % 3]
   set.arrive(index)
+
+  // A passed shop's caption would contradict this theft, and no feint's is coming to replace it. A
+  // robbed shop's stays, since its joke needs the time.
+  if is_after_decoy { set.caption = "" }
 }
 
 fn sniff_post(edit set: Stage) {

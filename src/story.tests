@@ -1,9 +1,12 @@
 // These watch the pictures as a viewer would, and hold them to the rules in NOTES.md.
 import codec
 import sha256
-import ./canvas { Canvas, Cell, Spot }
+import ./canvas { Canvas, Cell, Paint, Spot }
+import ./canyon
+import ./decoys { Decoy }
 import ./editor
 import ./eyesight
+import ./shop { Shop }
 import ./typesetter
 import ./jokes
 import ./flood
