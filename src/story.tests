@@ -7,89 +7,12 @@ import ./decoys { Decoy }
 import ./editor
 import ./eyesight
 import ./shop { Shop }
-import ./typesetter
+import ./viewer {
+  StockIndex, captions_of, everything, jokes_told, last_picture, painted_letters, phrase_of,
+  samples,
+}
 import ./jokes
 import ./flood
-
-const samples: List<Text> = ["I", "COLD PLANTS", "IT'S 9, JO!", "ZZZZZ", "QUICK, FIX A WEB & MUG?"]
-
-// Reads the painted letters in the picture, from the top left.
-fn painted_letters(picture: Canvas) -> List<(Spot, Cell)> {
-  var found = List<(Spot, Cell)>()
-  for y in 0..=canyon.last_row {
-    for x in picture.left..picture.right() {
-      if picture.get(x, y) is some(cell) and cell.paint.is_bold and cell.glyph is '!'..='Z' {
-        found.push((Spot { x, y }, cell))
-      }
-    }
-  }
-
-  found
-}
-
-fn last_picture(film: Film) -> Canvas { film.scenes[film.scenes.size - 1].draw(film.land) }
-
-fn read_note(picture: Canvas) -> Text {
-  var note = "", last: Spot? = none
-  for (spot, cell) in painted_letters(picture) {
-    if last is some(before) and (spot.y != before.y or spot.x > before.x + 4) { note.push(' ') }
-    note.push_char(cell.glyph)
-    last = spot
-  }
-
-  note
-}
-
-test "the note in the mud says the phrase" {
-  wanted = each(samples + ["THE QUICK BROWN FOX JUMPS OVER THE LAZY DOG 0123456789 .,!?-"])
-  expect read_note(last_picture(tell(wanted, each(1..4)))) == wanted
-}
-
-// Without color, any mark on one of the note's lines could be a letter, so each is read whole.
-fn read_plain_note(picture: Canvas) -> Text {
-  letters = painted_letters(picture)
-  lines = picture.plain_lines()
-  var words = List<Text>()
-  for row in letters.chunks_by(((spot, _)) => spot.y) {
-    line = lines[row[0].0.y]
-    for word in line.trim().split_text("    ") {
-      if not word.is_blank() { words.push(word.replace(" ", "")) }
-    }
-  }
-
-  words.join(" ")
-}
-
-// Each scrap is its letter's board: a cell on either side, and torn edges above and below.
-fn check_scraps(picture: Canvas) {
-  for (spot, cell) in painted_letters(picture) {
-    for x in [spot.x - 1, spot.x + 1] {
-      expect picture.get(x, spot.y) == Cell { glyph: ' ', paint: cell.paint }
-    }
-
-    var edges = List<Cell>()
-    for x in spot.x - 1..=spot.x + 1 {
-      if picture.get(x, spot.y - 1) is some(above) and above.glyph == '▄' { edges.push(above) }
-      if picture.get(x, spot.y + 1) is some(below) and below.glyph == '▀' { edges.push(below) }
-    }
-
-    expect edges.size >= 2 and edges.all(edge => edge.paint.ink == cell.paint.ground)
-  }
-}
-
-test "the note's scraps are in the colors of the robbed shops, one for each" {
-  film = tell(each(samples), each(1..3))
-  var signs = Map<Int, Text>(), robbed = Set<Paint>()
-  for scene in film.scenes {
-    for store in scene.shops {
-      if signs.get_or_insert(store.left, store.sign) != store.sign { robbed.add(store.paint) }
-    }
-  }
-
-  scraps = painted_letters(last_picture(film)).map(((_, cell)) => cell.paint)
-  expect Set.of(scraps) == robbed and scraps.size == robbed.size
-  check_scraps(last_picture(film))
-}
 
 test "twenty letters are stolen out of order, from boards of twenty colors" {
   film = tell("ABCDEFGHIJKLMNOPQRST", each(1..4))
@@ -191,19 +114,6 @@ test "the owner of PANTS FOR SALE pauses, and then hangs out some trousers" {
   expect robbed.last()?.prop == :trousers
 }
 
-fn captions_of(film: Film) -> List<Text> {
-  var captions = film.scenes.map(scene => scene.caption)
-  captions.dedup()
-  captions
-}
-
-// The jokes whose punch lines the captions give, in the order that they're given.
-fn jokes_told(film: Film) -> List<jokes.Joke> {
-  captions_of(film).filter_map(caption => {
-    jokes.stock.first_where(joke => caption.starts_with("{joke.sign} is left saying "))
-  })
-}
-
 fn signs_robbed_of(letter: u8, film: Film) -> List<Text> {
   jokes_told(film).filter(joke => joke.letter() == letter).map(joke => joke.sign)
 }
@@ -283,9 +193,6 @@ fn check_passing_captions(film: Film) {
   }
 }
 
-// A long word goes on in the next line, which a reader takes for a space.
-fn as_read(wanted: Phrase) -> Text { typesetter.lines_for(wanted).join(" ") }
-
 fn check_show(wanted: Phrase, seed: Int) { check_film(tell(wanted, seed), wanted) }
 
 fn check_film(film: Film, wanted: Phrase) {
@@ -295,21 +202,9 @@ fn check_film(film: Film, wanted: Phrase) {
     })
   }
 
-  expect read_note(last_picture(film)) == as_read(wanted)
-  expect read_plain_note(last_picture(film)) == as_read(wanted)
-  check_scraps(last_picture(film))
+  finale.check_note(last_picture(film), wanted)
   check_reading_time(film)
   check_passing_captions(film)
-}
-
-type StockIndex = Int where 0 <= it < jokes.stock.size
-
-fn phrase_of(first: StockIndex, others: [StockIndex?]) -> Phrase {
-  typed = [jokes.stock[first].letter()] + others.first_items(phrase.max_size - 1).map(slot => {
-    if slot is some(index) { jokes.stock[index].letter() } else { ' ' }
-  })
-
-  phrase.parse(typed) else panic("it isn't blank")
 }
 
 test "whatever the phrase, its letters stay in view, and its note can be read" (
@@ -339,37 +234,8 @@ test "the longest words and the tallest notes keep their spaces" {
   check_show(each(awkward), 1)
 }
 
-// Reads each of the note's lines.
-fn note_lines(picture: Canvas) -> List<Text> {
-  lines = picture.plain_lines()
-  painted_letters(picture).chunks_by(((spot, _)) => spot.y).map(row => {
-    lines[row[0].0.y].trim().split_text("    ").map(word => word.replace(" ", "")).join(" ")
-  })
-}
-
-test "the note doesn't cut a name in half, if there's a mark to break after" {
-  (wanted, lines) = each(
-    ("HAPPY BIRTHDAY,GRANDMA,GRANDPA", "HAPPY BIRTHDAY, / GRANDMA,GRANDPA"),
-    ("LOVE YOU GREAT-GREAT-GRANDMOTHER", "LOVE YOU GREAT-GREAT- / GRANDMOTHER"),
-    ("CONGRATULATIONS...FINALLY", "CONGRATULATIONS... / FINALLY"),
-  )
-
-  expect note_lines(last_picture(tell(wanted, 1))).join(" / ") == lines
-}
-
 test "a crowd on the flats pushes no letter under the caption" {
   check_show("A73GE2MVQ'H.JXNYFU&OI3-RZZ2RT&PEIV8&NRDP4!IL78F4YO&Y,FMM6VF2", 600_581)
-}
-
-test "without color, nothing comes between the note's letters" {
-  lines = last_picture(tell("HI, JO!", each(1..6))).plain_lines()
-  expect lines.any(line => line.contains("   H   I   ,       J   O   !"))
-}
-
-test "without color, a speck of sand isn't taken for a stolen period" {
-  lines = last_picture(tell("HAPPY BIRTHDAY GRANDMA WE LOVE YOU SO MUCH", 1)).plain_lines()
-  line = lines.first_where(line => line.contains("H  A  P  P  Y")) else panic("it's in the note")
-  expect line.replace(" ", "") == "HAPPYBIRTHDAYGRANDMA"
 }
 
 test "the list is ticked off as the letters are taken" {
@@ -415,13 +281,6 @@ test "a decoy that's cut isn't in the canyon" {
   shops = tell("LC", 1, [:decoy(1)]).scenes.flat_map(scene => scene.shops)
   expect Set.of(shops.map(store => store.left)).keys() == [canyon.shop_left(0), canyon.shop_left(1)]
   expect shops.all(store => Decoy.all.all(decoy => decoy.sign != store.sign))
-}
-
-// Every bit that a show of this phrase could have.
-fn everything(wanted: Phrase) -> List<Bit> {
-  var bits: List<Bit> = [:opening]
-  for turn in 0..wanted.size { bits += [:feint(turn), :decoy(turn), :reaction(turn)] }
-  bits
 }
 
 // Whether the picture has the shop's whole board, from edge to edge, with this on it.
