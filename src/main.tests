@@ -3,7 +3,23 @@ import codec
 import sha256
 import server/scenarios { CommandResult, becomes_true, run_command, start_command, wait }
 
-fn on_machine(scene: fn()) { scenarios.run(main, autostart: false, scene) }
+pub const rewind = "\u{1b}[23A"
+const color_code = "\u{1b}[0;38;5;"
+
+pub const one_too_many = "That's 61 characters, and the flood can only carry 60.\n"
+
+pub fn unstocked(char: Str) -> Text {
+  "No sign in the canyon has \"{char}\". The flood can get A to Z, 0 to 9 and . , ! ? ' - &\n"
+}
+
+pub fn too_little_time(least: Int) -> CommandResult {
+  CommandResult {
+    exit_code: 1,
+    stderr: "The flood needs at least {least} seconds for that phrase.\n",
+  }
+}
+
+pub fn on_machine(scene: fn()) { scenarios.run(main, autostart: false, scene) }
 
 test "a pipe gets a plain comic strip of the thefts" with scenarios {
   on_machine(() => {
@@ -13,7 +29,7 @@ test "a pipe gets a plain comic strip of the thefts" with scenarios {
     expect run.stdout.contains("PLANTS FOR SALE is left saying PANTS FOR SALE.")
     expect run.stdout.contains(" L   C")
     expect not run.stdout.contains("\u{1b}")
-    expect run_command("--seed 1 --color lc").stdout.contains("\u{1b}[0;38;5;")
+    expect run_command("--seed 1 --color lc").stdout.contains(color_code)
   })
 }
 
@@ -28,7 +44,7 @@ test "each line gets a show, and a refused one doesn't stop the rest" with scena
   on_machine(() => {
     run = run_command("", input: "a\n\n{"b".repeat(61)}\nc\n")
     expect run.exit_code == 1
-    expect run.stderr == "That's 61 characters, and the flood can only carry 60.\nRefused: line 3\n"
+    expect run.stderr == one_too_many + "Refused: line 3\n"
     expect run.stdout.count("It left a note.") == 2
   })
 }
@@ -36,10 +52,7 @@ test "each line gets a show, and a refused one doesn't stop the rest" with scena
 test "no input, or a phrase that can't be spelled, plays nothing" with scenarios {
   on_machine(() => {
     expect run_command("") == CommandResult {}
-    expect run_command("a@b") == CommandResult {
-      exit_code: 1,
-      stderr: "No sign in the canyon has \"@\". The flood can get A to Z, 0 to 9 and . , ! ? ' - &\n",
-    }
+    expect run_command("a@b") == CommandResult { exit_code: 1, stderr: unstocked("@") }
   })
 }
 
@@ -50,7 +63,7 @@ test "a terminal gets each frame over the last, at the pace that was asked for" 
     expect process.wait_for_exit(1m) == 0
 
     frames = story.tell("L", 1).scenes.size
-    expect process.terminal_output().count("\u{1b}[23A") == frames - 1
+    expect process.terminal_output().count(rewind) == frames - 1
     expect 25ms * frames <= Clock.monotonic() - started < 30ms * frames
   })
 }
@@ -63,7 +76,7 @@ test "at a terminal it asks, and asks again after a refusal and after a show" wi
 
     shown = process.terminal_output()
     expect shown.count("No sign in the canyon") == 1 and shown.count("It left a note.") == 1
-    expect not shown.contains("\u{1b}[23A")
+    expect not shown.contains(rewind)
   })
 }
 
@@ -78,9 +91,6 @@ test "a phrase that's waiting its turn doesn't snatch the note away" with scenar
     expect process.terminal_output().contains("Still to get: C")
   })
 }
-
-const rewind = "\u{1b}[23A"
-const color_code = "\u{1b}[0;38;5;"
 
 // Plays a show on a terminal, and returns whether it had color and whether it was animated.
 fn style_on_terminal(settings: Str, options: Str) -> (Bool, Bool) {
@@ -201,7 +211,7 @@ test "--how-long refuses and skips the lines that a show would" with scenarios {
       == CommandResult {
         exit_code: 1,
         stdout: "32 seconds with --seed 1\n".repeat(2),
-        stderr: "That's 61 characters, and the flood can only carry 60.\nRefused: line 3\n",
+        stderr: one_too_many + "Refused: line 3\n",
       }
 
     expect run_command("--how-long ' '") == run_command("' '")
@@ -214,13 +224,6 @@ test "a full show that fits its limit plays as it does without one" with scenari
     expect run_command("--how-long --within 129 --seed 3 hello world")
       == CommandResult { stdout: "129 seconds with --seed 3\n" }
   })
-}
-
-fn too_little_time(least: Int) -> CommandResult {
-  CommandResult {
-    exit_code: 1,
-    stderr: "The flood needs at least {least} seconds for that phrase.\n",
-  }
 }
 
 test "a limit that's too short is refused, with the least that would do" with scenarios {
@@ -274,143 +277,6 @@ test "a cut's comic strip matches its checksum, byte for byte" with scenarios {
   })
 }
 
-test "--how-long counts the lingering in seconds on the clock, and doesn't wait" with scenarios {
-  (options, answer) = each(
-    ("--linger 30 --seed 3 hello world", "159 seconds with --seed 3"),
-    ("--linger 30 --speed 200 --seed 3 hello world", "95 seconds with --seed 3"),
-    ("--linger 0 --seed 1 a", "32 seconds with --seed 1"),
-    ("--speed 1000000 --seed 1 a", "1 second with --seed 1"),
-    ("--linger 3600 --speed 1000000 --seed 1 a", "3601 seconds with --seed 1"),
-  )
-
-  on_machine(() => {
-    started = Clock.monotonic()
-    expect run_command("--how-long {options}") == CommandResult { stdout: "{answer}\n" }
-    expect Clock.monotonic() - started < 1s
-  })
-}
-
-test "--how-long counts the lingering for each line that would play" with scenarios {
-  on_machine(() => {
-    run = run_command("--how-long --linger 10 --seed 1", input: "a\n\n$5 off\nhappy birthday mum\n")
-    expect run.exit_code == 1 and run.stderr.contains("$")
-    expect run.stdout == "42 seconds with --seed 1\n203 seconds with --seed 1\n"
-  })
-}
-
-test "--strip, a pipe and a dumb terminal don't linger, and get no extra panel" with scenarios {
-  (options, has_terminal) =
-    each(("", false), ("--strip", true), ("TERM=dumb", true), ("TERM=dumb NO_COLOR=1", true))
-  on_machine(() => {
-    started = Clock.monotonic()
-    expect run_command("{options} --linger 3600 --seed 1 a", has_terminal: has_terminal)
-      == run_command("{options} --seed 1 a", has_terminal: has_terminal)
-
-    expect Clock.monotonic() - started < 1s
-  })
-}
-
-// Plays the lines on a terminal, and returns how long that took and the frames that it printed.
-fn watch(options: Str, lines: Str) -> (Duration, List<Text>) {
-  started = Clock.monotonic()
-  process = start_command("NO_COLOR=1 --seed 1 {options}", piped_input: lines, has_terminal: true)
-  expect process.wait_for_exit(2h) is not none
-  (
-    Clock.monotonic() - started,
-    process.terminal_output().split_text(rewind).map(frame => "{frame}"),
-  )
-}
-
-test "a show that doesn't linger has the same frames, and takes the same time" with scenarios {
-  on_machine(() => {
-    (usual_time, usual_frames) = watch("", "a\n")
-    (time, frames) = watch("--linger 0", "a\n")
-    expect frames == usual_frames and usual_time - 10ms < time < usual_time + 10ms
-  })
-}
-
-test "every show lingers, at any speed, and a blank or refused line doesn't" with scenarios {
-  speed = each(100, 200)
-  on_machine(() => {
-    lines = "a\n\n$5 off\nc\n"
-    extra = watch("--speed {speed} --linger 30", lines).0 - watch("--speed {speed}", lines).0
-    expect 60s - 10ms < extra < 60s + 10ms
-  })
-}
-
-test "an hour's lingering shows nothing but the finished note, and doesn't drift" with scenarios {
-  set_time_limit(120s)
-  on_machine(() => {
-    (usual_time, usual_frames) = watch("", "a\n")
-    (time, frames) = watch("--linger 3600", "a\n")
-    expect 1h - 10ms < time - usual_time < 1h + 10ms
-
-    note = usual_frames[usual_frames.size - 1].trim_end()
-    expect note.contains("It left a note.") and note.contains("1 sign robbed. Nothing left over.")
-    expect frames[usual_frames.size - 1..].all(frame => frame.trim_end() == note)
-  })
-}
-
-test "the next question waits until the note has lingered" with scenarios {
-  on_machine(() => {
-    process = start_command("NO_COLOR=1 --seed 1 --speed 1000 --linger 30", has_terminal: true)
-    process.type_text("a\n")
-    wait(33s)
-    expect process.terminal_output().count("What should the flood") == 1
-    wait(1s)
-    expect process.terminal_output().count("What should the flood") == 2
-  })
-}
-
-test "a limit counts the lingering, and cuts or refuses the show to keep both" with scenarios {
-  on_machine(() => {
-    options = "--within 55 --linger 30 --seed 1"
-    expect run_command("--how-long {options}", input: "a\nhello\n") == CommandResult {
-      exit_code: 1,
-      stdout: "52 seconds with --seed 1\n",
-      stderr: too_little_time(65).stderr + "Refused: line 2\n",
-    }
-
-    expect run_command("{options} a") == run_command("--within 25 --seed 1 a")
-
-    time = watch("--within 55 --linger 30", "a\n").0
-    expect time <= 55s and time - watch("--within 25", "a\n").0 > 30s - 10ms
-  })
-}
-
-test "a window that's too small as the note appears costs it none of its lingering" with scenarios {
-  on_machine(() => {
-    process = start_command("NO_COLOR=1 --seed 1 --speed 200 --linger 10 a", has_terminal: true)
-    wait(15s)
-    expect process.terminal_output().contains("It left a note.")
-
-    process.resize(79, 24)
-    wait(200ms)
-    process.resize(80, 24)
-    expect process.wait_for_exit(9.7s) is none
-    expect process.wait_for_exit(200ms) == 0
-  })
-}
-
-test "in a window that's too small from the start, each greeting lingers" with scenarios {
-  on_machine(() => {
-    process = start_command("NO_COLOR=1 --seed 1 --linger 10", has_terminal: true)
-    process.resize(80, 23)
-    process.type_text("a\nb\nc\n")
-    process.close_input()
-    for greetings in 1..=3 {
-      wait(9.9s)
-      expect process.terminal_output().count("It left a note.") == greetings
-      expect process.terminal_output().trim_end().ends_with("Nothing left over.")
-
-      wait(100ms)
-    }
-
-    expect process.wait_for_exit(100ms) == 0
-    expect not process.terminal_output().contains(rewind)
-  })
-}
-
 test "a word processor's apostrophes are taken, and count as one character each" with scenarios {
   on_machine(() => {
     longest = "it’s mum’s and dad’s and nan’s and rex’s party at 5 o’clock!"
@@ -420,17 +286,11 @@ test "a word processor's apostrophes are taken, and count as one character each"
     expect run_command("--how-long --seed 1", input: "‘tis\n{longest}\n")
       == CommandResult { stdout: "68 seconds with --seed 1\n519 seconds with --seed 1\n" }
 
-    expect run_command("--how-long --seed 1 {longest}!") == CommandResult {
-      exit_code: 1,
-      stderr: "That's 61 characters, and the flood can only carry 60.\n",
-    }
+    expect run_command("--how-long --seed 1 {longest}!")
+      == CommandResult { exit_code: 1, stderr: one_too_many }
 
     expect run_command("--linger 3600 --seed 1 ’") == run_command("--seed 1", input: "'")
   })
-}
-
-fn unstocked(char: Str) -> Text {
-  "No sign in the canyon has \"{char}\". The flood can get A to Z, 0 to 9 and . , ! ? ' - &\n"
 }
 
 test "a party ends by naming the greeting that was refused, after the last show" with scenarios {
@@ -488,97 +348,5 @@ test "whatever the lines, the run ends by naming just those that were refused" (
       [number] => "Refused: line {number}"
       else => "Refused: lines {numbers.join(", ")}"
     }
-  })
-}
-
-// Stops a show, as Ctrl-Z or a terminal that doesn't read would.
-fn hold_up(process: scenarios.HostProcess, time: Duration) {
-  process.signal(:stop)
-  wait(time)
-  process.signal(:cont)
-}
-
-fn ran_over(seconds: Int) -> Text { "A show ran {seconds} seconds over --within." }
-
-// With this, A is cut to a little under three seconds, and lingers for two.
-const tight = "NO_COLOR=1 --seed 1 --speed 1000 --within 5 --linger 2"
-
-// That show is over before 4.8 seconds, and then there's nothing to hold up.
-type Tenths = Int where 0 <= it <= 47
-
-test "wherever a show is held up, it says how late it ended if that's over a second" (
-  start: Tenths,
-  stall: Tenths,
-) with scenarios {
-  set_time_limit(120s)
-  on_machine(() => {
-    started = Clock.monotonic()
-    process = start_command("{tight} a", has_terminal: true)
-    wait(1ms + 100ms * start)  // Until some time has passed, the program hasn't begun to run.
-    hold_up(process, 100ms * stall)
-    expect process.wait_for_exit(1m) == 0
-
-    over = Clock.monotonic() - started - 5s
-    last = if over > 1s { ran_over(over.ms().ceil_div(1000)) } else { "Nothing left over." }
-    expect process.terminal_output().trim_end().trim_suffix("\u{1b}[K").ends_with(last)
-  })
-}
-
-test "a party ends with its worst overrun, and then its refused lines" with scenarios {
-  on_machine(() => {
-    process = start_command(tight, piped_input: "a\n$\na\na\na\n", has_terminal: true)
-    for stall in [3.5s, 9.5s, 5.5s] {
-      wait(1s)
-      hold_up(process, stall)
-      wait(4s)
-    }
-
-    expect process.wait_for_exit(1m) == 1
-    expect process.terminal_output().count("A show ran") == 1
-    expect process.terminal_output().lines().last_items(2) == [ran_over(10), "Refused: line 2"]
-  })
-}
-
-test "an overrun is told before the next question, and only then" with scenarios {
-  on_machine(() => {
-    process = start_command(tight, has_terminal: true)
-    process.type_text("a\n")
-    wait(1s)
-    hold_up(process, 3.5s)
-
-    // The time that it takes to think of a phrase is no part of its show.
-    wait(1m)
-    lines = process.terminal_output().lines().last_items(2)
-    expect lines[0] == ran_over(4) and lines[1].starts_with("What should the flood")
-
-    process.type_text("a\n")
-    process.close_input()
-    expect process.wait_for_exit(1m) == 0
-    expect process.terminal_output().count("A show ran") == 1
-  })
-}
-
-test "a show with no limit, or the largest, is never late" with scenarios {
-  limit = each("", "--within 9223372036854775807")
-  on_machine(() => {
-    process = start_command("NO_COLOR=1 --seed 1 {limit} a", has_terminal: true)
-    wait(1s)
-    hold_up(process, 1h)
-    expect process.wait_for_exit(1m) == 0
-    expect not process.terminal_output().contains("A show ran")
-  })
-}
-
-// While a laptop's lid is shut, only the time of day moves.
-test "a show that the machine slept through is late, and setting the clock back hides nothing"
-    with scenarios {
-  (jump, stall) = each((59.5s, 0s), (-1h, 59.5s))
-  on_machine(() => {
-    process = start_command("{tight} a", has_terminal: true)
-    wait(1s)
-    scenarios.move_clock(jump)
-    hold_up(process, stall)
-    expect process.wait_for_exit(1m) == 0
-    expect process.terminal_output().lines().last() == ran_over(60)
   })
 }
