@@ -3,8 +3,7 @@ import ./canyon { Canyon }
 import ./shop { Shop }
 
 test "every feint shows the sign unharmed, and ends with the keeper looking away" {
-  var rng = random.new(1)
-  land = Canyon.new(1, edit rng)
+  land = canyon.with_shops(1)
   left = canyon.shop_left(0)
   at = each(0, 10)
   store = Shop.new(left, land.bank(left), "COLD DRINKS", at, Paint { ink: 16, ground: 51 })

@@ -74,8 +74,7 @@ test "the lines break where the rules say, on both sides of each limit" {
 }
 
 fn cells_wetted(percent: Int) -> Int {
-  var rng = random.new(1)
-  land = Canyon.new(1, edit rng)
+  land = canyon.with_shops(1)
   var picture = Canvas.new(land.flats())
   Pool { percent }.draw_water(edit picture, Spot { x: land.flats() + 45, y: 18 }, land, 0)
   picture.plain_lines().sum(line => line.count("~"))
@@ -84,8 +83,7 @@ fn cells_wetted(percent: Int) -> Int {
 expect 0 == cells_wetted(0) < cells_wetted(20) < cells_wetted(60) < cells_wetted(100)
 
 test "every board stands out from the water, the froth and the mud" {
-  var rng = random.new(1)
-  land = Canyon.new(1, edit rng)
+  land = canyon.with_shops(1)
   source = Spot { x: land.flats() + 45, y: 18 }
   var picture = Canvas.new(land.flats())
   half_sunk = Pool { percent: 60, is_sinking: true }
@@ -98,6 +96,8 @@ test "every board stands out from the water, the froth and the mud" {
   }
 
   expect browns.size == 3
+
+  var rng = random.new(1)
   for brown in browns {
     expect heist.paints(edit rng).filter(paint => not eyesight.stands_out(paint.ground, brown))
       == []

@@ -1,15 +1,9 @@
-import random
 import ./shop { Shop }
-
-fn straight_canyon() -> Canyon {
-  var rng = random.new(1)
-  Canyon.new(1, edit rng)
-}
 
 fn drawn(water: Flood) -> List<Text> {
   var picture = Canvas.new(0)
-  water.draw_body(edit picture, straight_canyon(), 0)
-  water.draw_head(edit picture, straight_canyon(), 0)
+  water.draw_body(edit picture, canyon.with_shops(1), 0)
+  water.draw_head(edit picture, canyon.with_shops(1), 0)
   picture.plain_lines().filter(line => not line.is_empty())
 }
 
@@ -26,7 +20,7 @@ test "a flood that rears up is joined to its body by a neck" {
 }
 
 test "at full stretch its crown is level with a sign's letters" {
-  land = straight_canyon()
+  land = canyon.with_shops(1)
   store = Shop.new(30, land.bank(30), "COLD DRINKS", 0, Paint { ink: 16, ground: 51 })
   letter = store.letter_spot(0)
   expect Flood { nose: letter.x, lift: sign_lift }.crown(land) == letter

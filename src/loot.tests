@@ -1,10 +1,7 @@
-import random
-
 const gilt = Paint { ink: 16, ground: 226 }
 
 test "two letters that meet head on get past each other" {
-  var rng = random.new(1)
-  land = Canyon.new(1, edit rng)
+  land = canyon.with_shops(1)
   ends = [Spot { x: 0, y: 0 }, Spot { x: each(3..12), y: 0 }]
   var letters = List.filled_by(2, index => Letter.new("AB"[index], gilt, index, ends[index]))
   for index, edit letter in letters { letter.course = :bound_for(ends[1 - index]) }
@@ -19,8 +16,7 @@ test "two letters that meet head on get past each other" {
 }
 
 test "a letter that's blocked at the picture's top or bottom doesn't leave it to get by" {
-  var rng = random.new(1)
-  land = Canyon.new(1, edit rng)
+  land = canyon.with_shops(1)
   (edge, inside) = each((canyon.last_row, canyon.last_row - 1), (0, 1))
   spots = [Spot { x: 10, y: edge }, Spot { x: 8, y: edge }, Spot { x: 8, y: inside }]
   var letters = List.filled_by(3, index => Letter.new('A', gilt, index, spots[index]))
@@ -32,8 +28,7 @@ test "a letter that's blocked at the picture's top or bottom doesn't leave it to
 }
 
 test "letters fall into the water, and keep tumbling inside it" {
-  var rng = random.new(1)
-  land = Canyon.new(1, edit rng)
+  land = canyon.with_shops(1)
   water = Flood { nose: 50, depth: each(2..=flood.max_depth) }
 
   // The flood swells by at least a row for every fifteen letters that it takes.
@@ -71,8 +66,7 @@ fn head_on_crowd() -> List<Letter> {
 }
 
 test "a crowd that jams when it only tumbles gets home by giving way" {
-  var rng = random.new(1)
-  land = Canyon.new(1, edit rng)
+  land = canyon.with_shops(1)
   water = Flood { nose: 0 }
   var letters = head_on_crowd()
   tumble(edit letters, water, 0, land, 0)

@@ -1,9 +1,7 @@
-import random
 import ./canvas
 
 fn two_shops() -> Stage {
-  var rng = random.new(1)
-  land = Canyon.new(2, edit rng)
+  land = canyon.with_shops(2)
   shops = List.filled_by(2, index => {
     left = canyon.shop_left(index)
     Shop.new(left, land.bank(left), "OPEN", 0, canvas.Paint { ink: 16, ground: 226 })
