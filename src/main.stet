@@ -8,6 +8,7 @@ import ./player
 import ./scene { Film }
 import ./story
 import ./timing { Linger, Speed }
+import ./overruns
 
 // A flash flood steals the letters of your phrase from a canyon of shop signs.
 data Options {
@@ -52,18 +53,6 @@ fn make_film(wanted: Phrase, seed: Int, options: Options) -> Film {
   }
 }
 
-// The monotonic clock stands still while the machine sleeps, and the time of day can be set back.
-// So that neither hides an overrun, this goes by whichever has moved further.
-type Stopwatch { started: MonotonicTime, started_at: Moment }
-
-fn Stopwatch.start() -> Stopwatch {
-  Stopwatch { started: Clock.monotonic(), started_at: Clock.now() }
-}
-
-fn Stopwatch.elapsed(self) -> Duration {
-  max(Clock.monotonic() - @started, Clock.now() - @started_at)
-}
-
 type Outcome = played | blank | refused
 
 fn perform(line: [u8], options: Options, edit trouble: Mishaps) -> Outcome {
@@ -80,7 +69,7 @@ fn perform(line: [u8], options: Options, edit trouble: Mishaps) -> Outcome {
   claim if options.how_long { player.play never called }
 
   // The viewer is already waiting while the show is worked out.
-  stopwatch = Stopwatch.start()
+  stopwatch = overruns.Stopwatch.start()
   parsed = phrase.parse(line) catch refusal {
     io.print_error(refusal.message())
     return :refused
@@ -98,11 +87,7 @@ fn perform(line: [u8], options: Options, edit trouble: Mishaps) -> Outcome {
     Console.print("{seconds} {if seconds == 1 { "second" } else { "seconds" }} with --seed {seed}")
   } else {
     player.play(film, choose_style(options))
-    if options.within is some(limit) {
-      // A strip isn't over while it's still in the buffer. Lost output is reported at the exit.
-      _ = Stdout.flush()
-      if timing.seconds_over(stopwatch.elapsed(), limit) is some(over) { trouble.add_overrun(over) }
-    }
+    if options.within is some(limit) { trouble.overruns.check(stopwatch, limit) }
   }
 
   :played
@@ -114,7 +99,7 @@ fn take_requests(options: Options, edit trouble: Mishaps) {
   var input = io.stdin(), line_number = 0
   loop {
     if is_asking {
-      trouble.tell()
+      trouble.overruns.tell()
       io.print_error("What should the flood spell? Type a short phrase, or Ctrl-D to leave.")
     }
 
@@ -144,6 +129,6 @@ fn main() -> u8 {
   options = cli.read<Options>("flood") catch e { return cli.report(e) }
   var trouble = Mishaps {}
   exit_code = put_on_shows(options, edit trouble)
-  trouble.tell()
+  trouble.sum_up()
   exit_code
 }

@@ -28,17 +28,6 @@ pub fn frames_in(seconds: Size, speed: Speed) -> Int {
   seconds * speed / 5
 }
 
-// How far a show ran past its limit on the clock, rounded up. It has a second's grace.
-pub fn seconds_over(took: Duration, limit: Int) -> Int? {
-  claim (result is none) == (took.micros() <= (limit + 1) * 1_000_000)
-  claim if result is some(over) {
-    (limit + over - 1) * 1_000_000 < took.micros() <= (limit + over) * 1_000_000
-  }
-
-  seconds = took.micros().ceil_div(1_000_000)
-  if seconds - 1 > limit { seconds - limit } else { none }
-}
-
 expect frames_in(3, 100) == 60 and frames_in(3, 1) == 0 and frames_in(2, 99) == 39
 expect frame_time(100) == 50ms and frame_time(200) == 25ms
 
@@ -49,10 +38,4 @@ test seconds_for {
   14, 70                  => 1
   15, 70                  => 2
   12_000, Int.max_value() => 1
-}
-
-test seconds_over {
-  27s, 26       => none
-  27s + 1us, 26 => 2
-  53s, 26       => 27
 }
