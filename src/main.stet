@@ -3,7 +3,7 @@ import io
 import terminal
 import ./editor
 import ./mishaps { Mishaps }
-import ./phrase { Phrase }
+import ./phrase
 import ./player
 import ./scene { Film }
 import ./story
@@ -35,10 +35,6 @@ type Seconds = Int where it >= 1, "must be at least 1"
 fn choose_style(options: Options) -> player.Style {
   palette = terminal.palette(:output)
   is_animated = palette is not :plain and not options.strip
-  if is_animated and not player.fits_terminal() {
-    io.print_error("The animation needs a window of 80 by 24, so here's a comic strip.")
-  }
-
   player.Style {
     is_colored: options.color or palette is not :plain | :no_color,
     frame_time: if is_animated { timing.frame_time(options.speed) } else { none },
@@ -46,11 +42,31 @@ fn choose_style(options: Options) -> player.Style {
   }
 }
 
-fn make_film(wanted: Phrase, seed: Int, options: Options) -> Film {
-  match options.within {
+type Show { film: Film, seed: Int }
+
+// Returns none for a blank line, and fails if the line is refused.
+fn prepare(line: [u8], options: Options) -> Show? {
+  wanted = try phrase.parse(line)
+  seed = options.seed else Random.below(1 << 32)
+  film = match options.within {
     some(seconds) => editor.fit(wanted, seed, options.speed, seconds, options.linger)
     none => story.tell(wanted, seed)
   }
+
+  Show { film, seed }
+}
+
+fn describe_length(show: Show, options: Options) -> Text {
+  seconds = timing.seconds_for(show.film.scenes.size, options.speed) + options.linger
+  "{seconds} {if seconds == 1 { "second" } else { "seconds" }} with --seed {show.seed}"
+}
+
+fn present(film: Film, style: player.Style) {
+  if style.frame_time is not none and not player.fits_terminal() {
+    io.print_error("The animation needs a window of 80 by 24, so here's a comic strip.")
+  }
+
+  player.play(film, style)
 }
 
 type Outcome = played | blank | refused
@@ -70,23 +86,20 @@ fn perform(line: [u8], options: Options, edit trouble: Mishaps) -> Outcome {
 
   // The viewer is already waiting while the show is worked out.
   stopwatch = overruns.Stopwatch.start()
-  parsed = phrase.parse(line) catch refusal {
-    io.print_error(refusal.message())
+  prepared = prepare(line, options) catch e {
+    io.print_error(match e {
+      phrase.Refusal(refusal) => refusal.message()
+      editor.TooLittleTime(shortfall) => shortfall.message()
+    })
+
     return :refused
   }
 
-  wanted = parsed else return :blank
-  seed = options.seed else Random.below(1 << 32)
-  film = make_film(wanted, seed, options) catch refusal {
-    io.print_error(refusal.message())
-    return :refused
-  }
-
+  show = prepared else return :blank
   if options.how_long {
-    seconds = timing.seconds_for(film.scenes.size, options.speed) + options.linger
-    Console.print("{seconds} {if seconds == 1 { "second" } else { "seconds" }} with --seed {seed}")
+    Console.print(describe_length(show, options))
   } else {
-    player.play(film, choose_style(options))
+    present(show.film, choose_style(options))
     if options.within is some(limit) { trouble.overruns.check(stopwatch, limit) }
   }
 
