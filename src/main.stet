@@ -35,10 +35,10 @@ type Seconds = Int where it >= 1, "must be at least 1"
 fn choose_style(options: Options) -> player.Style {
   palette = terminal.palette(:output)
   is_animated = palette is not :plain and not options.strip
+  pace = player.Pace { frame_time: timing.frame_time(options.speed), linger: options.linger }
   player.Style {
     is_colored: options.color or palette is not :plain | :no_color,
-    frame_time: if is_animated { timing.frame_time(options.speed) } else { none },
-    linger: options.linger,
+    format: if is_animated { :animation(pace) } else { :strip },
   }
 }
 
@@ -62,7 +62,7 @@ fn describe_length(show: Show, options: Options) -> Text {
 }
 
 fn present(film: Film, style: player.Style) {
-  if style.frame_time is not none and not player.fits_terminal() {
+  if style.format is :animation(_) and not player.fits_terminal() {
     io.print_error("The animation needs a window of 80 by 24, so here's a comic strip.")
   }
 
@@ -73,14 +73,16 @@ type Outcome = played | blank | refused
 
 fn perform(line: [u8], options: Options, edit trouble: Mishaps) -> Outcome {
   // A show's frames, with its lingering, never need more than the time that it was given.
-  claim before player.play(shown, style) {
+  claim before player.play(shown, _) {
     if options.within is some(limit) {
-      timing.are_over_by(shown.scenes.size, options.speed, limit - style.linger)
+      timing.are_over_by(shown.scenes.size, options.speed, limit - options.linger)
     }
   }
 
   // The lingering is never shortened to fit.
-  claim before player.play(_, style) { style.linger == options.linger }
+  claim before player.play(_, style) {
+    if style.format is :animation(pace) { pace.linger == options.linger }
+  }
 
   claim if options.how_long { player.play never called }
 

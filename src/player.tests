@@ -4,7 +4,14 @@ import ./story
 
 with Console = FakeStdout.new(), Terminal = FakeTerminal.new()
 
-const animated = Style { is_colored: false, frame_time: 50ms }
+fn animation(frame_time: Duration, linger: Linger) -> Style {
+  Style { is_colored: false, format: :animation(Pace { frame_time, linger }) }
+}
+
+const animated = animation(50ms, linger: 0)
+const lingering = animation(50ms, linger: 3)
+const roomy = (80, 24)
+const cramped = (79, 24)
 const rewind = "\r\u{1b}[23A"
 
 // The start of a show, in which each frame's caption is its number. Every third is a panel, and so
@@ -59,10 +66,6 @@ test "a short hitch is made up, but a show that was stopped goes on at its usual
   expect length <= Clock.monotonic() - started < length + 5ms
 }
 
-const lingering = Style { ..animated, linger: 3 }
-const roomy = (80, 24)
-const cramped = (79, 24)
-
 test "the last frame lingers, and is printed again each second" {
   started = Clock.monotonic()
   expect frames_shown([], lingering) == "0 ^1 ^2 ^3 ^4 ^5 ^6 ^7 ^8 ^8 ^8 ^8"
@@ -73,7 +76,7 @@ test "a show that ends behind its timetable still lingers for the whole time" {
   film = nine_frames()
   started = Clock.monotonic()
   Clock.monotonic.answer_next(started - 200ms)
-  play(film, Style { ..lingering, frame_time: 1us })
+  play(film, animation(1us, linger: 3))
   expect 3s <= Clock.monotonic() - started < 3005ms
 }
 
