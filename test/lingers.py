@@ -1,13 +1,11 @@
 #!/usr/bin/env python3
 # Watches a note linger on a real terminal, by a real clock, while someone uses the keyboard.
 import fcntl
-import os
-import pty
 import signal
-import struct
-import subprocess
 import termios
 import time
+
+from real_terminal import Terminal
 
 NOTE = b"Nothing left over."
 
@@ -17,42 +15,29 @@ def take_terminal():
     signal.signal(signal.SIGINT, signal.SIG_DFL)  # A job in the background starts by ignoring it.
 
 
-def read(screen):
-    try:
-        return os.read(screen, 1 << 16)
-    except OSError:  # This is how Linux says that the program has closed its side.
-        return b""
-
-
 # Types the keys once the note is lingering. Returns the exit code, what was printed after the keys,
 # and the seconds from the start and from the keys to the end.
 def type_at_note(linger, keys, rows=24):
-    screen, program_side = pty.openpty()
-    fcntl.ioctl(program_side, termios.TIOCSWINSZ, struct.pack("HHHH", rows, 80, 0, 0))
+    terminal = Terminal((80, rows))
     started = time.monotonic()
-    program = subprocess.Popen(
-        [os.environ["PROGRAM"], "--seed", "1", "--speed", "1000000", "--linger", str(linger), "a"],
-        stdin=program_side, stdout=program_side, env={"TERM": "xterm-256color", "NO_COLOR": "1"},
+    program = terminal.start(
+        ["--seed", "1", "--speed", "1000000", "--linger", str(linger), "a"],
+        streams=("stdin", "stdout"), has_color=False,
         start_new_session=True, preexec_fn=take_terminal,
     )
-    os.close(program_side)
 
     # The film itself has 41 frames of this note, and a comic strip has one panel.
     before = b""
     while before.count(NOTE) < (42 if rows >= 24 else 1):
-        chunk = read(screen)
+        chunk = terminal.read()
         assert chunk, "the note didn't linger"
         before += chunk
 
     typed = time.monotonic()
-    os.write(screen, keys)
-    after = b""
-    while chunk := read(screen):
-        after += chunk
+    terminal.type(keys)
+    after = b"".join(terminal.drain())
     ended = time.monotonic()
-    code = program.wait()
-    os.close(screen)
-    return code, after, ended - started, ended - typed
+    return program.wait(), after, ended - started, ended - typed
 
 
 def main():

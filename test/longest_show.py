@@ -1,14 +1,10 @@
 #!/usr/bin/env python3
 # Plays the longest phrases on a real 80 by 24 terminal, and follows every letter through what's
 # printed, from the mud back to its sign.
-import fcntl
-import os
-import pty
 import re
-import struct
-import subprocess
 import sys
-import termios
+
+from real_terminal import Terminal
 
 REWIND = "\r\x1b[23A"
 RUN = re.compile(r"\x1b\[0;38;5;(\d+;48;5;\d+)(;1)?m([^\x1b]*)")
@@ -16,24 +12,15 @@ LETTER = re.compile(r"[!-Z]")
 
 
 def watch(phrase, seed, columns=80, rows=24, speed=1000000, options=()):
-    screen, program_side = pty.openpty()
-    fcntl.ioctl(program_side, termios.TIOCSWINSZ, struct.pack("HHHH", rows, columns, 0, 0))
-    program = subprocess.Popen(
-        [os.environ["PROGRAM"], "--seed", str(seed), "--speed", str(speed), *options],
-        stdin=program_side, stdout=program_side, stderr=program_side,
-        env={"TERM": "xterm-256color"},
+    terminal = Terminal((columns, rows))
+    program = terminal.start(
+        ["--seed", str(seed), "--speed", str(speed), *options],
+        streams=("stdin", "stdout", "stderr"),
     )
-    os.close(program_side)
-    os.write(screen, phrase.encode() + b"\n\x04")  # Ctrl-D leaves once the show is over.
-    chunks = []
-    try:
-        while chunk := os.read(screen, 1 << 16):
-            chunks.append(chunk)
-    except OSError:  # This is how Linux says that the program has closed its side.
-        pass
-    os.close(screen)
+    terminal.type(phrase.encode() + b"\n\x04")  # Ctrl-D leaves once the show is over.
+    printed = b"".join(terminal.drain())
     assert program.wait() == 0
-    return b"".join(chunks).decode()
+    return printed.decode()
 
 
 # Returns the painted letters as (glyph, paint, x, y), in reading order.

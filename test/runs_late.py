@@ -2,17 +2,11 @@
 # Holds a show up with a slow reader, and compares what it says of that with a real clock.
 import fcntl
 import os
-import pty
 import re
 import subprocess
 import time
 
-
-def start(options, output):
-    return subprocess.Popen(
-        [os.environ["PROGRAM"], "--seed", "1", *options],
-        stdout=output, stderr=subprocess.PIPE, env={"TERM": "xterm-256color"},
-    )
+from real_terminal import Terminal
 
 
 # The program's own clock starts a little after ours, and stops a little before.
@@ -26,16 +20,13 @@ def check_report(program, started, limit):
 
 # The show is 2.6 MB, so at 500 KB a second it takes over five seconds.
 def slow_terminal():
-    screen, program_side = pty.openpty()
+    terminal = Terminal()
     started = time.monotonic()
-    program = start(["--speed", "1000", "--within", "3", "hi"], program_side)
-    os.close(program_side)
-    try:
-        while chunk := os.read(screen, 1 << 16):
-            time.sleep(len(chunk) / 500_000)
-    except OSError:  # This is how Linux says that the program has closed its side.
-        pass
-    os.close(screen)
+    program = terminal.start(
+        ["--seed", "1", "--speed", "1000", "--within", "3", "hi"], stderr=subprocess.PIPE
+    )
+    for chunk in terminal.drain():
+        time.sleep(len(chunk) / 500_000)
     check_report(program, started, 3)
 
 
@@ -44,7 +35,10 @@ def stalled_pipe():
     reader, writer = os.pipe()
     fcntl.fcntl(writer, fcntl.F_SETPIPE_SZ, 4096)
     started = time.monotonic()
-    program = start(["--speed", "2300", "--within", "1", "a"], writer)
+    program = subprocess.Popen(
+        [os.environ["PROGRAM"], "--seed", "1", "--speed", "2300", "--within", "1", "a"],
+        stdout=writer, stderr=subprocess.PIPE, env={"TERM": "xterm-256color"},
+    )
     os.close(writer)
     time.sleep(3.5)
     with open(reader, "rb") as strip:
