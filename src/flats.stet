@@ -9,6 +9,12 @@ const middle_row = 13
 const note_width = 68
 const line_height = 3
 
+// The columns from one letter to the next. A scrap is three wide, so a roomy pitch leaves mud
+// between the scraps.
+const tight_pitch = 3
+const roomy_pitch = 4
+const roomy_line_size = note_width / roomy_pitch
+
 // The later scrap is on a lower line, or further along the same one, and they don't overlap.
 pub spec fn reads_after(later: Spot, earlier: Spot) -> Bool {
   later.y >= earlier.y + 3 or (later.y == earlier.y and later.x >= earlier.x + 3)
@@ -32,9 +38,10 @@ pub fn lay_out(text: Phrase, left: Int) -> List<Spot> {
   claim result.size == text.size and is_in_reading_order(result) and has_no_gaps(result)
   claim every spot in result { loot.is_in_view(spot, left) }
 
-  // A scrap is three columns wide. A short phrase has room for mud between its scraps.
-  is_short = text.size <= 34 and text.words().all(word => word.size <= note_width / 4)
-  pitch = if is_short { 4 } else { 3 }
+  // A phrase is spread out if it has at most two roomy lines' worth, and no word would be split.
+  is_short =
+    text.size <= 2 * roomy_line_size and text.words().all(word => word.size <= roomy_line_size)
+  pitch = if is_short { roomy_pitch } else { tight_pitch }
   lines = wrap(text, note_width / pitch)
 
   var spots = List<Spot>()

@@ -56,7 +56,7 @@ fn freshest_joke(letter: u8, earlier: [Theft], edit rng: random.Rng) -> Joke {
     else panic("a phrase only has letters that are in stock")
 }
 
-pub fn times_told(joke: Joke, thefts: [Theft]) -> Int {
+fn times_told(joke: Joke, thefts: [Theft]) -> Int {
   thefts.count(theft => theft.joke.sign == joke.sign)
 }
 

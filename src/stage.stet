@@ -196,6 +196,8 @@ pub fn Stage.lift_letter(edit self, index: Int, at: Int, place: Size) {
   proof one_more_for_each(letter, letters, @letters, @haul)
   letters.insert(0, letter)
 
+  // This can't call `record`, which only films letters that were already loose. The stage's claim
+  // needs a new letter and its entry in the haul to arrive together, with no call in between.
   frame = @next_frame(letters, 0)
   @left = frame.left
   @letters = letters
@@ -251,10 +253,11 @@ pub fn Stage.steer(edit self, place: Size, course: Course) {
   }
 }
 
-pub type Speed = Int where 1 <= it <= 2
+// The most columns that the flood covers in a frame.
+pub type Stride = Int where 1 <= it <= 2
 
 // Flows along the bed to a column, facing the way that it goes.
-pub fn Stage.flow_to(edit self, column: Int, speed: Speed) {
+pub fn Stage.flow_to(edit self, column: Int, stride: Stride) {
   claim @water.nose == column
 
   @water.is_facing_back = column < @water.nose
@@ -262,7 +265,7 @@ pub fn Stage.flow_to(edit self, column: Int, speed: Speed) {
     decreases max(column - @water.nose, @water.nose - column)
 
     @water.lift += (@water.resting_lift() - @water.lift).sign()
-    @shoot((column - @water.nose).clamp(-speed, speed))
+    @shoot((column - @water.nose).clamp(-stride, stride))
   }
 }
 
