@@ -3,12 +3,12 @@ import io
 import terminal
 import ./editor
 import ./mishaps { Mishaps }
+import ./overruns { Stopwatch }
 import ./phrase
 import ./player
 import ./scene { Film }
 import ./story
 import ./timing { Linger, Speed }
-import ./overruns
 
 // A flash flood steals the letters of your phrase from a canyon of shop signs.
 data Options {
@@ -87,7 +87,7 @@ fn perform(line: [u8], options: Options, edit trouble: Mishaps) -> Outcome {
   claim if options.how_long { player.play never called }
 
   // The viewer is already waiting while the show is worked out.
-  stopwatch = overruns.Stopwatch.start()
+  stopwatch = Stopwatch.start()
   prepared = prepare(line, options) catch e {
     io.print_error(match e {
       phrase.Refusal(refusal) => refusal.message()
