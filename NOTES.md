@@ -16,8 +16,6 @@
 11. When a run ends by itself, I've been told of every refused line.
 
 ## Other rules
-- A phrase has at most 60 characters. One with anything but A to Z, digits, spaces and
-  `. , ! ? ' - &` is refused.
 - A phrase is put in capitals, `’` and `‘` become `'`, and each run of spaces becomes one, before it's
   checked and its length is counted. Nothing else is respelled.
 - Letters are stolen in a shuffled order, and only sort themselves out on the flats.
@@ -35,7 +33,6 @@
   the next show or question.
 - On a terminal, each frame is printed as whole lines over the last one.
 - A window that's too small, even for a moment, gets the rest of the show at once as a comic strip.
-- Typing during a show is echoed, and kept as the next phrase.
 - Each line of input gets its own show, with the whole of any time limit. A blank line is skipped.
 - A refused phrase gets a message on standard error, and the next line is read. The exit code is
   then 1, unless the line was typed at a terminal. It's 2 for a bad option or unreadable input.
@@ -45,44 +42,40 @@
 - Color always uses the palette of 256, even if the terminal only says that it has 16.
 
 ### Time
-- A show's length is the time that its frames take at the given `--speed`, with the wait on the note,
-  plus any `--linger`. On a terminal that keeps up, the clock agrees to within a second. After a stall,
-  such as Ctrl-Z, the show goes on at its usual pace, and doesn't race to catch up.
+- After a stall, such as Ctrl-Z, the show goes on at its usual pace, and doesn't race to catch up.
 - For an overrun, a show is timed from when its phrase is read until its output has all been accepted
   and it has lingered. So working it out counts, and waiting for the phrase doesn't. A comic strip can
   run over too, if its reader stalls. So does a show that the machine sleeps through, which can't be
   told from one in which the time of day is set forward.
-- `--within` takes a whole number of seconds, at least 1. The least for a phrase is 20, plus 3 for each
-  character but a space, times 100 over the speed, rounded up, plus any `--linger`. From there up,
-  every phrase and seed fits. Below it, the phrase is refused, and the message gives the least.
-- A full show that fits isn't cut. At the usual speed, a cut one ends at most ten seconds early.
+- `--within` takes a whole number of seconds, at least 1. A phrase's least time counts each character
+  but a space, and is scaled by 100 over the speed and rounded up, before any `--linger` is added. A
+  refusal gives that least time.
+- `--how-long` prints a line for each phrase. It gives the animation's length, with the wait on the note
+  and rounded up, even in a pipe or with `--strip`. Refusals, blank lines and exit codes are as for a show.
+
+### Cuts
+- At the usual speed, a cut ends at most ten seconds early.
 - Each kind of thing is only cut once the kind before is all gone, and what's left of a kind is spread
-  along the whole canyon:
-  1. The feints and waits after the first shop. Such a shop's keeper looks away once the flood sets
-     off for that shop.
-  2. The shops that aren't robbed. They're left out of the canyon.
-  3. The keepers' reactions and the pauses around a theft. A shop keeps both or neither.
-  4. The opening, and then the first shop's routine.
-- Nothing on the flats is cut, and nor is a sign's joke. At the usual speed, a robbed sign is wholly in
-  view for half a second before its letter goes, and for a second with its gap closed. Its "is left
-  saying" caption stays for a second and a half. No caption tells of something that was cut.
+  along the whole canyon. The opening goes before the first shop's routine.
+- A keeper whose feint is cut looks away once the flood sets off for that shop.
+- A passed shop that's cut is left out of the canyon.
+- The pauses around a theft are cut with its keeper's reaction. A shop keeps both or neither.
+- Nothing on the flats is cut. At the usual speed, a robbed sign is wholly in view for half a second
+  before its letter goes, and for a second with its gap closed. Its "is left saying" caption stays for
+  a second and a half. No caption tells of something that was cut.
 - A passed shop's caption goes as the flood arrives at the next shop, before it rears. If that shop's
   feint is cut, the line is blank until the theft.
 - With the same seed, the same signs are robbed, in the same order and paints, whatever the limit.
-- The comic strip is of the same cut. It has a panel for each robbed sign, and one for the note.
-- `--how-long` plays nothing, and prints a line for each phrase, such as `129 seconds with --seed 3`.
-  That's the animation's length, rounded up, even in a pipe or with `--strip`. Without `--seed`, it
-  picks a seed and names it. Refusals, blank lines and exit codes are as for a show.
+- The comic strip is of the same cut as the animation, which leaves time to linger. It has a panel for
+  each robbed sign, and one for the note.
 
 ### Lingering
-- `--linger` takes a whole number of seconds, from 0 to 3600. They're seconds on the clock, whatever the
-  `--speed`, and are never shortened to fit a limit or to make up for a show that ran late.
+- `--linger` takes a whole number of seconds, which may be 0. They're never shortened to fit a limit or
+  to make up for a show that ran late, and they add no panel to a strip.
 - Every animated show lingers, even the last, with both lines of its caption. A blank line or a refused
   phrase adds no wait, and Ctrl-C stops it at once.
-- `--strip`, a pipe, a file and a dumb terminal never wait, and get no extra panel. With `--within`,
-  the strip is still of the cut that leaves time to linger.
-- When a small window turns a show into a strip, its last panel stays for just the `--linger`, without
-  the note's usual two to five seconds.
+- In a small window, the last panel stays for just the `--linger`, without the note's usual two to five
+  seconds.
 - A lingering note is printed again each second, so that typing can't scroll it away. If the window
   is too small, the wait goes on, and nothing is printed until it's big enough again. The note then
   goes below a strip's last panel, and not over it.
